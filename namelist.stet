@@ -1,0 +1,1 @@
+// Reads Fortran namelist text, and says which assignment set each array element.
