@@ -1,0 +1,60 @@
+// How an array's elements are numbered. A shape is the bounds of each dimension, and a scalar has
+// none. An element's offset is its place in array order, from 0.
+
+// The indexes of one dimension, with both ends included. If `upper` is below `lower`, it has none.
+pub data Bounds { lower: i32, upper: i32 }
+
+pub fn Bounds.extent(self) -> Size { max(Int(@upper) - Int(@lower) + 1, 0) }
+
+pub fn Bounds.has(self, index: Int) -> Bool { @lower <= index <= @upper }
+
+pub spec fn element_count(shape: [Bounds]) -> Int {
+  claim result >= 0
+
+  if shape.is_empty() { 1 } else { shape[0].extent() * element_count(shape[1..]) }
+}
+
+// Returns none if there are too many elements to number.
+pub fn count_elements(shape: [Bounds]) -> Size? {
+  claim if result is some(count) { count == element_count(shape) }
+
+  if shape.is_empty() { return 1 }
+  Size.of(try shape[0].extent().checked_mul(try count_elements(shape[1..])))
+}
+
+pub spec fn is_element(shape: [Bounds], indexes: [Int]) -> Bool {
+  indexes.size == shape.size
+    and every at in 0..shape.size { shape[at].lower <= indexes[at] <= shape[at].upper }
+}
+
+// Array order, as Fortran defines it: a step in the first index moves by one element, and a step in
+// any other moves past all of the dimensions before it.
+pub spec fn array_order(shape: [Bounds], indexes: [Int]) -> Int {
+  if shape.is_empty() or indexes.is_empty() { return 0 }
+  indexes[0] - shape[0].lower + shape[0].extent() * array_order(shape[1..], indexes[1..])
+}
+
+// Returns none if the array has no such element.
+pub fn offset_of(shape: [Bounds], indexes: [Int]) -> Size? {
+  claim (result is not none) == is_element(shape, indexes)
+  claim if result is some(offset) {
+    offset == array_order(shape, indexes) and offset < element_count(shape)
+  }
+
+  if indexes.size != shape.size { return none }
+  if shape.is_empty() { return 0 }
+  if not shape[0].has(indexes[0]) { return none }
+  outer = try offset_of(shape[1..], indexes[1..])
+  indexes[0] - shape[0].lower + shape[0].extent() * outer
+}
+
+// Returns the indexes of one of the array's elements.
+pub fn indexes_of(shape: [Bounds], offset: Size) -> List<Int> {
+  var indexes = List<Int>(), outer = offset
+  for bounds in shape {
+    indexes.push(bounds.lower + outer % bounds.extent())
+    outer /= bounds.extent()
+  }
+
+  indexes
+}
