@@ -1,0 +1,152 @@
+// Lays one assignment's values into an array.
+
+import ./section { Section, slots_are_apart }
+
+// Names one of the values in the text. An element holds one of these and not a copy of the value,
+// so its value and its source line can't come apart.
+pub type SettingId = Size
+
+// `count` slots in a row that all get one setting, or that are all empty.
+pub data Run { count: Int, setting: SettingId? } where count >= 1
+
+// The index of the first run that has a value past the end of its section.
+pub data Overrun { run: Size }
+
+// An element that already held a setting, and has lost it.
+pub data Replaced { offset: Size, setting: SettingId }
+
+// What each slot gets, with the repeat counts written out.
+pub spec fn slots(runs: [Run]) -> [SettingId?] {
+  last = runs.last() else return []
+  slots(runs[..runs.size - 1]) + range_list(0, last.count).map(_ => last.setting)
+}
+
+pub spec fn overruns(runs: [Run], room: Int) -> Bool {
+  any slot, setting in slots(runs) { slot >= room and setting is not none }
+}
+
+// Empty slots may go past the end, since they set nothing.
+fn find_overrun(runs: [Run], room: Size) -> Size? {
+  claim (result is not none) == overruns(runs, room)
+  claim if result is some(at) {
+    at < runs.size and overruns(runs[..at + 1], room) and not overruns(runs[..at], room)
+  }
+
+  var left = room
+  for at, run in runs {
+    invariant left == max(room - slots(runs[..at]).size, 0)
+    invariant not overruns(runs[..at], room)
+
+    if run.count > left and run.setting is not none {
+      prove slots(runs[..at + 1])[slots(runs[..at + 1]).size - 1] is not none
+      proof slots_of_prefix(runs, at + 1)
+      return at
+    }
+
+    left -= min(run.count, left)
+  }
+
+  none
+}
+
+// Every slot in `settings` that isn't empty has set its element, and nothing else has changed.
+spec fn is_filled(
+  before: [SettingId?],
+  after: [SettingId?],
+  section: Section,
+  settings: [SettingId?],
+) -> Bool {
+  after.size == before.size
+    and (every slot, setting in settings {
+      if setting is not none { after.get(section.element(slot)) == some(setting) }
+    })
+    and every offset in 0..after.size {
+      after[offset] == before[offset]
+        or any slot, setting in settings { setting is not none and section.element(slot) == offset }
+    }
+}
+
+// Puts the runs into a section of an array, and returns the elements that were already set.
+pub fn fill(edit cells: [SettingId?], section: Section, runs: [Run]) -> List<Replaced>
+    fails Overrun {
+  claim if succeeds { is_filled(old cells, cells, section, slots(runs)) }
+
+  // An empty slot, or one that the values don't reach, keeps what it had.
+  claim every slot in 0..section.size {
+    if slot >= slots(runs).size or slots(runs)[slot] is none {
+      cells.get(section.element(slot)) == (old cells).get(section.element(slot))
+    }
+  }
+
+  claim fails == overruns(runs, section.size)
+  claim if fails { cells == old cells }
+  claim if fails Overrun { run } {
+    run < runs.size
+      and overruns(runs[..run + 1], section.size)
+      and not overruns(runs[..run], section.size)
+  }
+
+  if find_overrun(runs, section.size) is some(run) { fail Overrun { run } }
+
+  prove every a in 0..section.size {
+    every b in 0..a { section.element(a) != section.element(b) }
+  } by {
+    slots_are_apart(section, a, b)
+  }
+
+  var replaced = List<Replaced>(), start: Size = 0
+  for at, run in runs {
+    invariant start == min(slots(runs[..at]).size, section.size)
+    invariant is_filled(old cells, cells, section, slots(runs[..at]))
+
+    proof slots_of_prefix(runs, at + 1)
+    end = start + min(run.count, section.size - start)
+    if run.setting is some(setting) {
+      prove slots(runs[..at + 1])[slots(runs[..at + 1]).size - 1] is not none
+      prove end == slots(runs[..at + 1]).size
+      set_slots(edit cells, section, start, end, setting, edit replaced)
+    }
+
+    start = end
+  }
+
+  replaced
+}
+
+fn set_slots(
+  edit cells: [SettingId?],
+  section: Section,
+  start: Size,
+  end: Size,
+  setting: SettingId,
+  edit replaced: List<Replaced>,
+) {
+  require start <= end <= section.size
+
+  claim every slot in start..end { cells.get(section.element(slot)) == some(some(setting)) }
+  claim every offset in 0..cells.size {
+    cells[offset] == (old cells)[offset]
+      or any slot in start..end { section.element(slot) == offset }
+  }
+
+  for slot in start..end {
+    invariant every done in start..slot { cells.get(section.element(done)) == some(some(setting)) }
+    invariant every offset in 0..cells.size {
+      cells[offset] == (old cells)[offset]
+        or any done in start..slot { section.element(done) == offset }
+    }
+
+    offset = section.offset(slot)
+    if cells[offset] is some(earlier) { replaced.push(Replaced { offset, setting: earlier }) }
+    cells[offset] = setting
+  }
+}
+
+proof fn slots_of_prefix(runs: [Run], size: Int) {
+  require 0 <= size <= runs.size
+
+  spec prefix = slots(runs[..size])
+  claim prefix.size <= slots(runs).size and prefix == slots(runs)[..prefix.size]
+
+  if size < runs.size { slots_of_prefix(runs[..runs.size - 1], size) }
+}
