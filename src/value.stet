@@ -1,0 +1,118 @@
+// Reads and writes one value of each of Fortran's types.
+
+// A variable's type. The number is the bits in an integer, a real or each half of a complex, and a
+// character variable has its length in bytes.
+pub type Type =
+  | integer32
+  | integer64
+  | real32
+  | real64
+  | complex32
+  | complex64
+  | logical
+  | character(Size)
+
+pub data Complex { real: F64, imaginary: F64 }
+
+// A 32-bit number is held exactly, in 64 bits. A string has no trailing blanks, since Fortran pads
+// it to its variable's length.
+pub type Value = integer(Int) | real(F64) | pair(Complex) | logical(Bool) | string(List<u8>)
+
+// A value as it's written, before its variable's type gives it a meaning.
+pub type Literal = bare([u8]) | parenthesized([u8], [u8]) | quoted(List<u8>)
+
+pub type BadValue = wrong_type | out_of_range | too_long
+
+pub const digits = ascii_set("0123456789")
+
+pub fn Type.read(self, literal: Literal) -> Value fails BadValue {
+  match (self, literal) {
+    (:integer32, :bare(word)) => :integer(i32.of(read_integer(word)) else fail :out_of_range)
+    (:integer64, :bare(word)) => :integer(read_integer(word))
+    (:real32 | :real64, :bare(word)) => :real(@read_real(word))
+    (:complex32 | :complex64, :parenthesized(real, imaginary)) => {
+      :pair(Complex { real: @read_real(real), imaginary: @read_real(imaginary) })
+    }
+    (:logical, :bare(word)) => :logical(read_logical(word))
+    (:character(length), :quoted(string)) => :string(read_string(string, length))
+    else => fail :wrong_type
+  }
+}
+
+// Writes a value of this type so that it reads back exactly.
+pub fn Type.write(self, value: Value) -> List<u8> {
+  match value {
+    :integer(number) => concat(["{number}"])
+    :real(number) => concat([@real_text(number)])
+    :pair(pair) => concat(["({@real_text(pair.real)},{@real_text(pair.imaginary)})"])
+    :logical(is_true) => if is_true { ['T'] } else { ['F'] }
+    :string(string) => concat(["'", string.replace("'", "''"), "'"])
+  }
+}
+
+// Unlike `==`, this tells the two zeros apart, and takes NaN to be the same as itself.
+pub fn Value.is_same(self, other: Value) -> Bool {
+  if self is :real(a) and other is :real(b) { return a.bits() == b.bits() }
+  if self is :pair(a) and other is :pair(b) {
+    return a.real.bits() == b.real.bits() and a.imaginary.bits() == b.imaginary.bits()
+  }
+
+  self == other
+}
+
+fn Type.is_single_precision(self) -> Bool { self is :real32 | :complex32 }
+
+fn read_integer(word: [u8]) -> Int fails BadValue {
+  unsigned = word.strip_prefix("-") else word.strip_prefix("+") else word
+  if unsigned.is_empty() or not unsigned.all(byte => digits.has(byte)) { fail :wrong_type }
+  word.to_int() else fail :out_of_range
+}
+
+fn Type.read_real(self, word: [u8]) -> F64 fails BadValue {
+  if word.to_inf_or_nan() is some(special) { return special }
+
+  text = with_plain_exponent(word).into_text() else fail :wrong_type
+  double = text.parse_float() catch e {
+    fail if e is :too_large { BadValue.out_of_range } else { BadValue.wrong_type }
+  }
+
+  // Narrowing the double would round twice, so a single is read from the digits.
+  if @is_single_precision() { F64(text.to_f32() else fail :out_of_range) } else { double }
+}
+
+// Fortran also writes 1e+3 as 1d+3, 1q+3 and 1+3.
+fn with_plain_exponent(word: [u8]) -> List<u8> {
+  var plain = List<u8>()
+  for at, byte in word {
+    if byte is '+' | '-' and at > 0 and word[at - 1] is '0'..='9' | '.' { plain.push('e') }
+    plain.push(if byte is 'd' | 'D' | 'q' | 'Q' { 'e' } else { byte })
+  }
+
+  plain
+}
+
+fn Type.real_text(self, number: F64) -> Text {
+  // An interpolation drops the sign of a zero.
+  if number.bits() == (-0.0).bits() { return "-0" }
+  if @is_single_precision() { "{F32(number)}" } else { "{number}" }
+}
+
+// Fortran takes any word that starts with T or F, but then `flags = T, timestep` would set a flag
+// from a name that had lost its `=`.
+fn read_logical(word: [u8]) -> Bool fails BadValue {
+  match word.trim_chars(".").utf8_lossy().lower_ascii() {
+    "t" | "true" => true
+    "f" | "false" => false
+    else => fail :wrong_type
+  }
+}
+
+// Fortran would cut a long string short, which could turn one path into another.
+fn read_string(string: [u8], length: Size) -> List<u8> fails BadValue {
+  claim if succeeds { result.size <= length and string.starts_with(result) }
+  claim if succeeds { string[result.size..].all(byte => byte == ' ') }
+
+  last = string.find_last_where(byte => byte != ' ') else return []
+  if last >= length { fail :too_long }
+  copy string[..last + 1]
+}
