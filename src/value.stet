@@ -19,7 +19,7 @@ pub data Complex { real: F64, imaginary: F64 }
 pub type Value = integer(Int) | real(F64) | pair(Complex) | logical(Bool) | string(List<u8>)
 
 // A value as it's written, before its variable's type gives it a meaning.
-pub type Literal = bare([u8]) | parenthesized([u8], [u8]) | quoted(List<u8>)
+pub type Literal = bare(List<u8>) | parenthesized(List<u8>, List<u8>) | quoted(List<u8>)
 
 pub type BadValue = wrong_type | out_of_range | too_long
 

@@ -1,4 +1,4 @@
-fn read_word(kind: Type, word: Str) -> Value { kind.read(:bare(word)) }
+fn read_word(kind: Type, word: Str) -> Value { kind.read(:bare(word.bytes)) }
 
 test "integers are read up to the ends of their type" {
   expect read_word(:integer32, "+007") == :integer(7)
@@ -41,7 +41,7 @@ test "a string loses its trailing blanks, and nothing else" {
 }
 
 test "a complex has two reals" {
-  value = Type.complex32.read(:parenthesized("0.1", "-2d0"))
+  value = Type.complex32.read(:parenthesized("0.1".bytes, "-2d0".bytes))
   expect Type.complex32.write(value) == concat(["(0.1,-2)"])
   expect read_word(:complex64, "1") fails :wrong_type
 }

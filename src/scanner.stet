@@ -1,0 +1,96 @@
+// Moves through namelist text, and keeps track of the line and column. The text is bytes, since
+// Fortran doesn't care how a comment or a string is encoded.
+
+import ./refusal { Position, Refusal }
+
+const blanks = ascii_set_where(c => c is ' ' | 9..=13)
+const name_bytes = ascii_set_where(c => c is 'a'..='z' | 'A'..='Z' | '0'..='9' | '_' | '%')
+const byte_order_mark: [u8; 3] = [0xef, 0xbb, 0xbf]
+
+pub fn is_name(word: [u8]) -> Bool {
+  word.first() is some(first) and first.is_letter() and word.all(byte => name_bytes.has(byte))
+}
+
+pub type Scanner {
+  // The text that hasn't been read yet.
+  pub readonly rest: [u8],
+  pub readonly position: Position,
+}
+
+pub fn Scanner.new(text: [u8]) -> Scanner {
+  rest = text.strip_prefix(byte_order_mark) else text
+  Scanner { rest, position: Position { line: 1, column: 1 } }
+}
+
+pub fn Scanner.advance(edit self, count: Size) {
+  require count <= @rest.size
+
+  claim @rest.size == old @rest.size - count
+
+  for byte in @rest[..count] {
+    if byte == '\n' {
+      @position = Position { line: @position.line + 1, column: 1 }
+    } else {
+      @position.column += 1
+    }
+  }
+
+  @rest = @rest[count..]
+}
+
+// Moves past a byte if it comes next.
+pub fn Scanner.accept(edit self, byte: u8) -> Bool {
+  is_next = @rest.first() == byte
+  if is_next { @advance(1) }
+  is_next
+}
+
+// Moves past blanks, line ends and comments.
+pub fn Scanner.skip_blanks(edit self) {
+  claim @rest.size <= old @rest.size
+
+  loop {
+    @advance(@rest.skip(0, blanks))
+    if not @accept('!') { return }
+    @advance(@rest.find_or_end('\n'))
+  }
+}
+
+// Reads a name if one comes next, and returns it in lower case.
+pub fn Scanner.name(edit self) -> Text? {
+  first = try @rest.first()
+  if not first.is_letter() { return none }
+
+  name = Text.of(@rest.span(name_bytes))
+  @advance(name.size)
+  name.lower_ascii()
+}
+
+// Reads up to the next of some bytes, or to the end of the text.
+pub fn Scanner.word(edit self, ends: AsciiSet) -> List<u8> {
+  word = copy @rest[..@rest.find_in_or_end(ends)]
+  @advance(word.size)
+  word
+}
+
+// Reads a quoted string if one comes next. A doubled quote stands for one, and a string may go on
+// over a line end, which isn't part of it.
+pub fn Scanner.string(edit self) -> List<u8>? fails Refusal {
+  quote = try @rest.first()
+  if quote is not '\'' | '"' { return none }
+
+  start = @position
+  @advance(1)
+  var string = List<u8>()
+  loop {
+    size = @rest.find(quote) else fail Refusal(:bad_syntax, start, "this string is never closed")
+    string.append(@rest[..size].filter(byte => byte is not '\r' | '\n'))
+    @advance(size + 1)
+    if not @accept(quote) { return string }
+    string.push(quote)
+  }
+}
+
+pub fn Scanner.expected(self, what: Str) -> Refusal {
+  Refusal(:bad_syntax, @position, "expected {what}")
+}
