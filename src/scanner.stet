@@ -4,7 +4,7 @@
 import ./refusal { Position, Refusal }
 
 const blanks = ascii_set_where(c => c is ' ' | 9..=13)
-const name_bytes = ascii_set_where(c => c is 'a'..='z' | 'A'..='Z' | '0'..='9' | '_' | '%')
+pub const name_bytes = ascii_set_where(c => c is 'a'..='z' | 'A'..='Z' | '0'..='9' | '_' | '%')
 const byte_order_mark: [u8; 3] = [0xef, 0xbb, 0xbf]
 
 pub fn is_name(word: [u8]) -> Bool {

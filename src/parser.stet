@@ -1,0 +1,127 @@
+// Parses groups and their assignments, without knowing what the variables are.
+
+import ./items { Item, parse_items }
+import ./refusal { Position, Refusal }
+import ./scanner { Scanner, name_bytes }
+import ./section { Subscript, Triplet }
+
+// A name in lower case, and where it was written.
+pub data Name { text: Text, position: Position }
+pub data PlacedSubscript { subscript: Subscript, position: Position }
+
+// `name(subscripts) = items`
+pub data Statement { name: Name, subscripts: List<PlacedSubscript>, items: List<Item> }
+
+const index_ends = ascii_set_where(c => c is ' ' | 9..=13 | '!' | ',' | ':' | ')')
+
+// Moves past the next `&name` or `$name`. Returns none at the end of the text.
+pub fn next_group(edit scanner: Scanner) -> Name? fails Refusal {
+  loop {
+    scanner.skip_blanks()
+    if scanner.rest.is_empty() { return none }
+
+    position = scanner.position
+    if accept_group_mark(edit scanner) {
+      text = scanner.name() else fail scanner.expected("a group's name")
+      if text != "end" { return Name { text, position } }  // Some files have both `/` and `&end`.
+    } else if has_assignment(scanner.word("\n")) {
+      // Fortran skips all text between groups, but this line's author expects it to have an effect.
+      fail Refusal(:bad_syntax, position, "this assignment is outside any group")
+    }
+  }
+}
+
+// Reads the group's next assignment, or moves past its end and returns none.
+pub fn next_statement(edit scanner: Scanner, group: Name) -> Statement? fails Refusal {
+  scanner.skip_blanks()
+  while scanner.accept(',') { scanner.skip_blanks() }
+  if accept_group_end(edit scanner, group) {
+    finish_closing_line(edit scanner)
+    return none
+  }
+
+  position = scanner.position
+  text = scanner.name() else fail scanner.expected("a variable's name")
+  subscripts = parse_subscripts(edit scanner)
+  scanner.skip_blanks()
+  if not scanner.accept('=') { fail scanner.expected("`=`") }
+  Statement { name: Name { text, position }, subscripts, items: parse_items(edit scanner) }
+}
+
+fn accept_group_mark(edit scanner: Scanner) -> Bool { scanner.accept('&') or scanner.accept('$') }
+
+fn accept_group_end(edit scanner: Scanner, group: Name) -> Bool fails Refusal {
+  if scanner.rest.is_empty() {
+    fail Refusal(:bad_syntax, group.position, "group {group.text} is never closed")
+  }
+
+  position = scanner.position
+  if not accept_group_mark(edit scanner) { return scanner.accept('/') }
+  if scanner.name() is some(name) and name != "end" {
+    fail Refusal(:bad_syntax, position, "group {name} starts before group {group.text} is closed")
+  }
+
+  true
+}
+
+// In `dt = 1/3` the slash ends the group. Skipping the rest of that line would silently make dt 1.
+fn finish_closing_line(edit scanner: Scanner) fails Refusal {
+  line = scanner.position.line
+  scanner.skip_blanks()
+  if scanner.position.line == line
+      and scanner.rest.first() is some(next)
+      and next is not '&' | '$' {
+    fail scanner.expected("nothing more on the line that ends a group")
+  }
+}
+
+// Whether a line has a name or a subscript followed by one `=`. A banner like `== Grid ==` doesn't.
+fn has_assignment(line: [u8]) -> Bool {
+  (code, _) = line.cut('!')
+  for at, byte in code {
+    if byte != '=' or code.get(at + 1) == '=' { continue }
+    if code[..at].trim_end().last() is some(last) and (name_bytes.has(last) or last == ')') {
+      return true
+    }
+  }
+
+  false
+}
+
+fn parse_subscripts(edit scanner: Scanner) -> List<PlacedSubscript> fails Refusal {
+  scanner.skip_blanks()
+  if not scanner.accept('(') { return [] }
+
+  var subscripts = List<PlacedSubscript>()
+  loop {
+    scanner.skip_blanks()
+    position = scanner.position
+    subscripts.push(PlacedSubscript { position, subscript: parse_subscript(edit scanner) })
+    if scanner.accept(')') { return subscripts }
+    if not scanner.accept(',') { fail scanner.expected("`,` or `)` after a subscript") }
+  }
+}
+
+fn parse_subscript(edit scanner: Scanner) -> Subscript fails Refusal {
+  from = parse_index(edit scanner)
+  if not scanner.accept(':') {
+    return :index(from else fail scanner.expected("a subscript"))
+  }
+
+  to = parse_index(edit scanner)
+  if not scanner.accept(':') { return :triplet(Triplet { from, to }) }
+
+  stride = parse_index(edit scanner) else fail scanner.expected("a stride")
+  :triplet(Triplet { from, to, stride })
+}
+
+// Reads an integer with the blanks around it. Returns none if it was left out.
+fn parse_index(edit scanner: Scanner) -> Int? fails Refusal {
+  scanner.skip_blanks()
+  position = scanner.position
+  word = scanner.word(index_ends)
+  if word.is_empty() { return none }
+
+  scanner.skip_blanks()
+  word.to_int() else fail Refusal(:bad_syntax, position, "expected a 64-bit integer in a subscript")
+}

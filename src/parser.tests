@@ -1,0 +1,56 @@
+// Lists each group, and the name and the number of items of each of its assignments.
+fn outline(text: [u8]) -> Text {
+  var scanner = Scanner(text), parts = List<Text>()
+  while next_group(edit scanner) is some(group) {
+    parts.push("&{group.text}")
+    while next_statement(edit scanner, group) is some(statement) {
+      parts.push("{statement.name.text}:{statement.items.size}")
+    }
+  }
+
+  parts.join(" ")
+}
+
+fn complaint(text: Str) -> Text {
+  outline(text) catch refusal {
+    position = refusal.position else panic("bad syntax has a position")
+    "{position.line}:{position.column} {refusal.message}"
+  }
+}
+
+test "groups may be marked in the old ways too" {
+  expect outline("&One A=1,2, b%C = 3/ $two x= $END\n$three, y=1 $\n&four /\n&end")
+    == "&one a:2 b%c:1 &two x:0 &three y:1 &four"
+}
+
+test "titles, banners and comments in any encoding are skipped" {
+  expect outline("== Grid ==\nR&D run ! a = 1\n&g a=1 / ! b = 2\nThe end") == "&g a:1"
+  expect outline(concat([[0xef, 0xbb, 0xbf], "&g a=1 ! 20", [0xb0], "C\n/"])) == "&g a:1"
+  expect outline("") == ""
+}
+
+test "subscripts" {
+  var scanner = Scanner(" ( -1 , :, 2: , :+3, 9 : 1 : -2, ::2)")
+  expect parse_subscripts(edit scanner).map(placed => placed.subscript) == [
+    :index(-1),
+    :triplet(Triplet { from: none, to: none }),
+    :triplet(Triplet { from: 2, to: none }),
+    :triplet(Triplet { from: none, to: 3 }),
+    :triplet(Triplet { from: 9, to: 1, stride: -2 }),
+    :triplet(Triplet { from: none, to: none, stride: 2 }),
+  ]
+}
+
+test complaint {
+  "\n&g a=1"             => "2:1 group g is never closed"
+  "&g a=1\n&h /"         => "2:1 group h starts before group g is closed"
+  "& g /"                => "1:2 expected a group's name"
+  "&g 1 /"               => "1:4 expected a variable's name"
+  "&g a 1 /"             => "1:6 expected `=`"
+  "&g a()=1 /"           => "1:6 expected a subscript"
+  "&g a(1:2:)=1 /"       => "1:10 expected a stride"
+  "&g a(n)=1 /"          => "1:6 expected a 64-bit integer in a subscript"
+  "&g a(1 2)=1 /"        => "1:8 expected `,` or `)` after a subscript"
+  "&g dt=1/3 /"          => "1:9 expected nothing more on the line that ends a group"
+  "&g a=1 /\n b(2) = 2/" => "2:2 this assignment is outside any group"
+}
