@@ -50,6 +50,19 @@ pub fn Type.write(self, value: Value) -> List<u8> {
   }
 }
 
+pub fn Type.description(self) -> Text {
+  match self {
+    :integer32 => "a 32-bit integer"
+    :integer64 => "a 64-bit integer"
+    :real32 => "a 32-bit real"
+    :real64 => "a 64-bit real"
+    :complex32 => "a pair of 32-bit reals in parentheses"
+    :complex64 => "a pair of 64-bit reals in parentheses"
+    :logical => ".true. or .false."
+    :character(length) => "a quoted string of at most {length.with_noun("byte", "bytes")}"
+  }
+}
+
 // Unlike `==`, this tells the two zeros apart, and takes NaN to be the same as itself.
 pub fn Value.is_same(self, other: Value) -> Bool {
   if self is :real(a) and other is :real(b) { return a.bits() == b.bits() }

@@ -1,0 +1,116 @@
+import ./src/shape { Bounds }
+import ./src/value { Type }
+
+fn declare(name: Str, element_type: Type, shape: [(i32, i32)], group: Str = "g") -> Declaration {
+  Declaration {
+    group,
+    name,
+    element_type,
+    shape: shape.map(((lower, upper)) => Bounds { lower, upper }),
+  }
+}
+
+const declared: List<Declaration> = [
+  declare("a", :integer32, [(1, 6)]),
+  declare("Grid", :integer32, [(-1, 1), (0, 1)]),
+  declare("dt", :real64, []),
+  declare("hollow", :integer32, [(1, 0)]),
+  declare("sites", :character(6), [(1, 3)], "Output"),
+  declare("t", :logical, [(1, 3)], "output"),
+  declare("dt", :real32, [], "output"),
+]
+
+// Shows something about each element of a variable, with a dot for one that isn't set.
+fn show(text: Str, variable: Size, describe: fn(Setting) -> Text) -> Text {
+  reading = parse(text, declared)
+  reading.elements(variable)
+    .map(held => held.map(id => describe(reading.settings()[id])) else ".")
+    .join(" ")
+}
+
+fn values(text: Str, variable: Size = 0) -> Text {
+  show(text, variable, setting => declared[variable].element_type.write(setting.value).utf8_lossy())
+}
+
+fn complaint(text: Str) -> Text {
+  _ = parse(text, declared) catch refusal {
+    position = refusal.position else panic("a refusal of text has a position")
+    return "{position.line}:{position.column} {refusal.problem.name}"
+  }
+
+  "accepted"
+}
+
+test "arrays and slices fill with the first index fastest" {
+  expect values("&g grid = 1, 2, 3, 4 /", 1) == "1 2 3 4 . ."
+  expect values("&g GRID(0:1, :) = 1, 2, 3, 4 /", 1) == ". 1 2 . 3 4"
+  expect values("&g grid(1:-1:-2, 1:0:-1) = 1, 2, 3 /", 1) == ". . 3 2 . 1"
+  expect parse("", declared).offset(1, [-1, 1]) == 3
+}
+
+test "values go on from a single element in array order" {
+  expect values("&g grid(1, 0) = 1, 2, 3 /", 1) == ". . 1 2 3 ."
+}
+
+test "a later assignment wins only for the elements that it sets" {
+  expect values("&g a = 6*1, a(2::2) = 2*2, a(4) = 3 /") == "1 2 1 3 1 1"
+  expect values("&g a = 3*1 / &output / &g a = 2 /") == "2 1 1 . . ."
+}
+
+test "an empty slot leaves the earlier value alone" {
+  expect values("&g a = 5*1, a = , 2, 2*, 3, , a = /") == "1 2 1 1 3 ."
+  expect values("&g a = 6*1,,, 9* /") == "1 1 1 1 1 1"
+}
+
+test "each element has the line of its own value, and its assignment" {
+  text = "&g\n a = 1, 2,\n  3*3\n a(4:) = ,\n  5 /"
+  expect show(text, 0, setting => "{setting.position.line}") == "2 2 3 3 5 ."
+  expect show(text, 0, setting => "{setting.assignment}") == "0 0 0 0 1 ."
+  expect parse(text, declared).assignments().map(each => each.position.line) == [2, 4]
+}
+
+test "each group has its own variables" {
+  text = "&g dt = 1d2 / &output t = t f t(3) = t sites = 2*'Darwin' dt = .1 /"
+  expect values(text, 2) == "100" and values(text, 6) == "0.1"
+  expect values(text, 4) == "'Darwin' 'Darwin' ."
+  expect values(text, 5) == "T F T"
+}
+
+test complaint {
+  "&g a = 5*1, 2,\n 3, 4 /"        => "2:2 too_many_values"
+  "&g a = 1, 6*2 /"                => "1:11 too_many_values"
+  "&g a = 6*, 1 /"                 => "1:12 too_many_values"
+  "&g a(6) = 1, 2 /"               => "1:14 too_many_values"
+  "&g a(3:3) = 1, 2 /"             => "1:16 too_many_values"
+  "&g a = 9223372036854775807*1 /" => "1:8 too_many_values"
+  "&g dt = 1 2 /"                  => "1:11 too_many_values"
+  "&g hollow = 1 /"                => "1:13 too_many_values"
+  "&g grid(0, 2) = 1 /"            => "1:12 out_of_bounds"
+  "&g a(5:7) = 1 /"                => "1:6 out_of_bounds"
+  "&g a(::0) = 1 /"                => "1:6 bad_subscript"
+  "&g a(3:2) = 1 /"                => "1:6 bad_subscript"
+  "&g grid(1) = 1 /"               => "1:4 bad_subscript"
+  "&g dt(1) = 1 /"                 => "1:4 bad_subscript"
+  "&g a = 1, 2.5 /"                => "1:11 wrong_type"
+  "&g a = 3000000000 /"            => "1:8 out_of_range"
+  "&output sites = 'Melbourne' /"  => "1:17 out_of_range"
+  "&g sites = 'Perth' /"           => "1:4 unknown_variable"
+  "&g / &ouptut /"                 => "1:6 unknown_group"
+}
+
+test "bad declarations are refused" {
+  widest = (i32.min_value(), i32.max_value())
+  bad = each(
+    declare("A", :logical, [], "G"),
+    declare("2a", :logical, []),
+    declare("b", :logical, [], ""),
+    declare("b", :logical, [], "End"),
+    declare("b", :logical, [widest, widest]),
+  )
+
+  expect parse("", [declared[0], bad]) fails Refusal {
+    problem: :bad_declaration,
+    position: none,
+    ..,
+  }
+}

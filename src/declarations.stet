@@ -1,0 +1,124 @@
+// The variables that the launcher declares, and how the text's names and subscripts refer to them.
+
+import ./parser { Name, Statement }
+import ./refusal { Position, Refusal }
+import ./scanner { is_name }
+import ./section { BadSubscript, Section, Steps, all_fit }
+import ./shape { Bounds, count_elements, offset_of }
+import ./value { Literal, Type, Value }
+
+pub data Declaration {
+  // Names are matched without regard to case.
+  group: Text,
+  name: Text,
+  element_type: Type,
+  // The bounds of each dimension, starting with the one that changes fastest. A scalar has none.
+  shape: List<Bounds>,
+}
+
+// A variable is known by its index in the declarations.
+pub type Variables {
+  pub readonly declarations: List<Declaration>,
+  // Each variable's index, by its group and then its name, both in lower case.
+  groups: Map<Text, Map<Text, Size>>,
+}
+
+pub fn Variables.new(declarations: [Declaration]) -> Variables fails Refusal {
+  var groups = Map<Text, Map<Text, Size>>()
+  for variable, declaration in declarations {
+    group = declaration.group.lower_ascii()
+    name = declaration.name.lower_ascii()
+    if not is_name(group) or group == "end" { fail declaration.refusal("has a bad group name") }
+    if not is_name(name) { fail declaration.refusal("has a bad name") }
+    if count_elements(declaration.shape) is none {
+      fail declaration.refusal("has too many elements")
+    }
+
+    edit members = groups.get_or_insert(group, Map())
+    if members.has(name) { fail declaration.refusal("is declared twice") }
+    members[name] = variable
+  }
+
+  Variables { declarations, groups }
+}
+
+pub fn Variables.check_group(self, group: Name) fails Refusal {
+  if not @groups.has(group.text) {
+    fail Refusal(:unknown_group, group.position, "there is no group {group.text}")
+  }
+}
+
+pub fn Variables.find(self, group: Name, name: Name) -> Size fails Refusal {
+  if @groups.get(group.text) is some(members) and members.get(name.text) is some(variable) {
+    return variable
+  }
+
+  fail Refusal(:unknown_variable, name.position, "group {group.text} has no variable {name.text}")
+}
+
+pub fn Declaration.element_count(self) -> Size {
+  count_elements(@shape) else panic("an array that can't be counted is never declared")
+}
+
+// Returns the elements that an assignment to this variable may set.
+pub fn Declaration.section(self, statement: Statement) -> Section fails Refusal {
+  subscripts = statement.subscripts
+  if subscripts.is_empty() { return Section.onward(@shape, 0) }
+  if subscripts.size != @shape.size {
+    rank = @shape.size.with_noun("subscript", "subscripts")
+    message = "{@name} takes {rank}, not {subscripts.size}"
+    fail Refusal(:bad_subscript, statement.name.position, message)
+  }
+
+  var axes = List<Steps>()
+  for dimension, placed in subscripts {
+    invariant all_fit(@shape[..dimension], axes)
+
+    steps = placed.subscript.steps(@shape[dimension]) catch reason {
+      fail @subscript_refusal(reason, dimension, placed.position)
+    }
+
+    axes.push(steps)
+  }
+
+  if subscripts.any(placed => placed.subscript is :triplet(_)) {
+    return Section.slice(@shape, axes)
+  }
+
+  start = offset_of(@shape, axes.map(axis => axis.first)) else panic("each index was checked")
+  Section.onward(@shape, start)
+}
+
+// Returns what a literal means as a value of this variable.
+pub fn Declaration.value(self, literal: Literal, position: Position) -> Value fails Refusal {
+  @element_type.read(literal) catch reason {
+    wanted = @element_type.description()
+    fail match reason {
+      :wrong_type => Refusal(:wrong_type, position, "{@name} takes {wanted}")
+      :out_of_range | :too_long => {
+        Refusal(:out_of_range, position, "this doesn't fit {@name}, which takes {wanted}")
+      }
+    }
+  }
+}
+
+fn Declaration.refusal(self, fault: Str) -> Refusal {
+  Refusal(:bad_declaration, none, "variable `{@name}` of group `{@group}` {fault}")
+}
+
+fn Declaration.subscript_refusal(
+  self,
+  reason: BadSubscript,
+  dimension: Size,
+  position: Position,
+) -> Refusal {
+  subject = "subscript {dimension + 1} of {@name}"
+  bounds = @shape[dimension]
+  match reason {
+    :zero_stride => Refusal(:bad_subscript, position, "{subject} has a stride of 0")
+    :empty_slice => Refusal(:bad_subscript, position, "{subject} selects nothing")
+    :out_of_bounds => {
+      Refusal(:out_of_bounds, position, "{subject} is outside {bounds.lower}:{bounds.upper}")
+    }
+  }
+}
