@@ -1,7 +1,7 @@
 // Reads Fortran namelist text, and says which assignment set each array element.
 
 import ./src/declarations { Declaration, Variables }
-import ./src/fill { Run, SettingId, fill }
+import ./src/fill { Replaced, Run, SettingId, fill }
 import ./src/parser { Statement, next_group, next_statement }
 import ./src/refusal { Position, Refusal }
 import ./src/scanner { Scanner }
@@ -22,6 +22,19 @@ pub data Assignment {
   variable: Size,
   // Where the variable's name is.
   position: Position,
+  // How many elements it set, and how many of those no later assignment overwrote.
+  set_count: Size,
+  kept_count: Size,
+}
+
+// One assignment took some elements from another, even if it gave them the same values.
+pub data Overwrite {
+  // Indexes in `assignments`.
+  earlier: Size,
+  later: Size,
+  element_count: Size,
+  // Where the first of those elements is in `elements`.
+  first_offset: Size,
 }
 
 // What a text sets. It keeps its own copy of all that it needs, and never changes once it's read.
@@ -31,6 +44,7 @@ pub type Reading {
   cells: List<List<SettingId?>>,
   settings: List<Setting> = [],
   assignments: List<Assignment> = [],
+  overwrites: List<Overwrite> = [],
 }
 
 // Applies the text's assignments in order. If any part of it is refused, nothing is returned.
@@ -70,6 +84,9 @@ export fn Reading.offset(self, variable: Size, indexes: [Int]) -> Size? {
 // Every assignment, in the text's order.
 export fn Reading.assignments(self) -> [Assignment] { @assignments }
 
+// One item for each pair of assignments, ordered by `later` and then by `earlier`.
+export fn Reading.overwrites(self) -> [Overwrite] { @overwrites }
+
 fn Reading.apply(edit self, variable: Size, statement: Statement) fails Refusal {
   declaration = @variables.declarations[variable]
   section = declaration.section(statement)
@@ -86,10 +103,29 @@ fn Reading.apply(edit self, variable: Size, statement: Statement) fails Refusal 
     }
   }
 
-  _ = fill(edit @cells[variable], section, runs) catch overrun {
+  replaced = fill(edit @cells[variable], section, runs) catch overrun {
     message = "too many values: this assignment to {declaration.name} has room for {section.size}"
     fail Refusal(:too_many_values, statement.items[overrun.run].position, message)
   }
 
-  @assignments.push(Assignment { variable, position: statement.name.position })
+  position = statement.name.position
+  set_count = runs.sum(run => if run.setting is none { 0 } else { run.count })
+  @assignments.push(Assignment { variable, position, set_count, kept_count: set_count })
+  @record_overwrites(assignment, replaced)
+}
+
+fn Reading.record_overwrites(edit self, later: Size, replaced: [Replaced]) {
+  var by_earlier = Map<Size, Overwrite>()
+  for lost in replaced {
+    earlier = @settings[lost.setting].assignment
+    fresh = Overwrite { earlier, later, element_count: 0, first_offset: lost.offset }
+    edit overwrite = by_earlier.get_or_insert(earlier, fresh)
+    overwrite.element_count += 1
+    overwrite.first_offset = min(overwrite.first_offset, lost.offset)
+  }
+
+  for overwrite in by_earlier.values().sorted_by(each => each.earlier) {
+    @assignments[overwrite.earlier].kept_count -= overwrite.element_count
+    @overwrites.push(overwrite)
+  }
 }

@@ -69,6 +69,18 @@ test "each element has the line of its own value, and its assignment" {
   expect parse(text, declared).assignments().map(each => each.position.line) == [2, 4]
 }
 
+test "each overwritten assignment is reported with the one that overwrote it" {
+  reading = parse("&g a = 4*1, a(2:3) = 2*1, a(5:1:-1) = 4*3, a = , , , , , 4 /", declared)
+  expect reading.overwrites() == [
+    Overwrite { earlier: 0, later: 1, element_count: 2, first_offset: 1 },
+    Overwrite { earlier: 0, later: 2, element_count: 1, first_offset: 3 },
+    Overwrite { earlier: 1, later: 2, element_count: 2, first_offset: 1 },
+  ]
+
+  counts = reading.assignments().map(each => (each.set_count, each.kept_count))
+  expect counts == [(4, 1), (2, 0), (4, 4), (1, 1)]
+}
+
 test "each group has its own variables" {
   text = "&g dt = 1d2 / &output t = t f t(3) = t sites = 2*'Darwin' dt = .1 /"
   expect values(text, 2) == "100" and values(text, 6) == "0.1"
