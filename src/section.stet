@@ -11,6 +11,9 @@ pub type BadSubscript = out_of_bounds | zero_stride | empty_slice
 // Evenly spaced indexes in one dimension.
 pub data Steps { first: Int, stride: Int, count: Int } where stride != 0 and count >= 1
 
+pub fn Steps.at(self, step: Int) -> Int { @first + step * @stride }
+
+// The same for claims, in exact arithmetic.
 pub spec fn Steps.index(self, step: Int) -> Int { @first + step * @stride }
 
 spec fn Steps.fit(self, bounds: Bounds) -> Bool {
@@ -138,7 +141,7 @@ pub fn slice_offset(shape: [Bounds], axes: [Steps], slot: Size) -> Size {
   claim result == array_order(shape, slot_indexes(axes, slot))
 
   axis = axes.first() else return 0
-  index = axis.first + (slot % axis.count) * axis.stride
+  index = axis.at(slot % axis.count)
   outer = slice_offset(shape[1..], axes[1..], slot / axis.count)
   index - shape[0].lower + shape[0].extent() * outer
 }
