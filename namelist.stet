@@ -1,12 +1,15 @@
 // Reads Fortran namelist text, and says which assignment set each array element.
 
+import ./src/cover { cover }
 import ./src/declarations { Declaration, Variables }
 import ./src/fill { Replaced, Run, SettingId, fill }
 import ./src/parser { Statement, next_group, next_statement }
 import ./src/refusal { Position, Refusal }
 import ./src/scanner { Scanner }
+import ./src/section { count_slots, slice_offset }
 import ./src/shape { offset_of }
 import ./src/value { Value }
+import ./src/writer { Repeat, add_value, write_assignment }
 
 // A value in the text. One that has a repeat count is the setting of several elements.
 pub data Setting {
@@ -45,6 +48,8 @@ pub type Reading {
   settings: List<Setting> = [],
   assignments: List<Assignment> = [],
   overwrites: List<Overwrite> = [],
+  // The text's groups, in the order that they first appear.
+  groups: Set<Text> = Set(),
 }
 
 // Applies the text's assignments in order. If any part of it is refused, nothing is returned.
@@ -55,6 +60,7 @@ export fn parse(text: [u8], declarations: [Declaration]) -> Reading fails Refusa
   var reading = Reading { variables, cells }, scanner = Scanner(text)
   while next_group(edit scanner) is some(group) {
     reading.variables.check_group(group)
+    _ = reading.groups.add(group.text)
     while next_statement(edit scanner, group) is some(statement) {
       reading.apply(reading.variables.find(group, statement.name), statement)
     }
@@ -86,6 +92,21 @@ export fn Reading.assignments(self) -> [Assignment] { @assignments }
 
 // One item for each pair of assignments, ordered by `later` and then by `earlier`.
 export fn Reading.overwrites(self) -> [Overwrite] { @overwrites }
+
+// Writes a namelist that gives the same final values. It sets each element at most once, beside a
+// comment that says where the assignment that set it is in the original text.
+export fn Reading.compact(self) -> List<u8> {
+  var out = List<u8>()
+
+  // A model reads its groups one after another, so they keep their order, and an empty one stays.
+  for group in @groups {
+    out.extend("&{group}\n")
+    for variable in @variables.members(group) { @write_variable(edit out, variable) }
+    out.extend("/\n")
+  }
+
+  out
+}
 
 fn Reading.apply(edit self, variable: Size, statement: Statement) fails Refusal {
   declaration = @variables.declarations[variable]
@@ -127,5 +148,29 @@ fn Reading.record_overwrites(edit self, later: Size, replaced: [Replaced]) {
   for overwrite in by_earlier.values().sorted_by(each => each.earlier) {
     @assignments[overwrite.earlier].kept_count -= overwrite.element_count
     @overwrites.push(overwrite)
+  }
+}
+
+fn Reading.write_variable(self, edit out: List<u8>, variable: Size) {
+  declaration = @variables.declarations[variable]
+  cells = @cells[variable]
+  var kept = Map<Size, List<Size>>()
+  for offset, held in cells {
+    if held is some(id) {
+      kept.get_or_insert(@settings[id].assignment, []).push(offset)
+    }
+  }
+
+  for assignment in kept.keys().sorted() {
+    for axes in cover(declaration.shape, kept[assignment]) {
+      var repeats = List<Repeat>()
+      for slot in 0..count_slots(axes) {
+        offset = slice_offset(declaration.shape, axes, slot)
+        id = cells[offset] else panic("a cover has only elements that are set")
+        add_value(edit repeats, @settings[id].value)
+      }
+
+      write_assignment(edit out, declaration, axes, repeats, @assignments[assignment].position)
+    }
   }
 }

@@ -126,3 +126,54 @@ test "bad declarations are refused" {
     ..,
   }
 }
+
+fn compact(text: [u8]) -> Text { parse(text, declared).compact().utf8_lossy() }
+
+test "the compact text sets each element once, and names its assignment" {
+  text = """
+    &output sites = 2*"Bob's ", t = .true., T, .f. dt = 0.10 /
+    &g a = 6*9
+       a = 1, 1, 1,
+           1, 2, 2
+       a(2::2) = 3*0  grid(:, 1) = 4, 5, 6
+       grid(0, 0) = 7
+    /
+    """
+
+  expect compact(text) == """
+    &output
+     sites(1:2) = 2*'Bob''s'  ! line 1, col 9
+     t = 2*T, F  ! line 1, col 29
+     dt = 0.1  ! line 1, col 48
+    /
+    &g
+     a(1:5:2) = 2*1, 2  ! line 3, col 4
+     a(2:6:2) = 3*0  ! line 5, col 4
+     Grid(:,1) = 4, 5, 6  ! line 5, col 19
+     Grid(0,0) = 7  ! line 6, col 4
+    /
+
+    """
+}
+
+test "the compact text keeps an empty group, and adds none" {
+  expect compact("&g a = ,, /") == "&g\n/\n"
+  expect compact("! nothing") == ""
+}
+
+test "a long list is wrapped, and still reads back" {
+  levels = [declare("levels", :real64, [(1, 100)])]
+  numbers = List.filled_by(100, level => "{level}.25").join(" ")
+  reading = parse("&g levels = {numbers} /", levels)
+  lines = reading.compact().utf8_lossy().lines().map(line => line.cut('!').0.trim_end().size)
+  expect lines.size > 3 and lines.all(width => width <= 80)
+
+  again = parse(reading.compact(), levels)
+  expect again.settings().map(each => each.value) == reading.settings().map(each => each.value)
+}
+
+test "a string of any bytes survives the compact text" (bytes: List<u8>) {
+  title = [declare("title", :character(bytes.size), [])]
+  reading = parse(concat([`&g title = "`, bytes.replace(`"`, `""`), `" /`]), title)
+  expect parse(reading.compact(), title).settings()[0].value == reading.settings()[0].value
+}

@@ -56,6 +56,12 @@ pub fn Variables.find(self, group: Name, name: Name) -> Size fails Refusal {
   fail Refusal(:unknown_variable, name.position, "group {group.text} has no variable {name.text}")
 }
 
+// A group's variables, in the order that they were declared.
+pub fn Variables.members(self, group: Str) -> List<Size> {
+  members = @groups.get(group) else panic("an undeclared group is refused as it's read")
+  members.values()
+}
+
 pub fn Declaration.element_count(self) -> Size {
   count_elements(@shape) else panic("an array that can't be counted is never declared")
 }

@@ -25,6 +25,7 @@ type Model {
   held: Map<Element, Held> = Map(),
   // How many elements each assignment lost to each later one.
   losses: Map<(Int, Int), Int> = Map(),
+  assignment_lines: List<Int> = [],
   refused_line: Int? = none,
 }
 
@@ -85,6 +86,7 @@ fn draw_target(edit rng: random.Rng) -> (Text, List<Element>) {
 // Adds an assignment with an item on each line. Now and then one is too long.
 fn Model.draw_assignment(edit self, edit rng: random.Rng, assignment: Int) {
   (target, elements) = draw_target(edit rng)
+  @assignment_lines.push(@text.count("\n") + 1)
   @text.add("{target} =\n")
   var slot = 0
   for _ in 0..rng.below(6) {
@@ -151,6 +153,29 @@ test "values, lines, overwrites and refusals agree with the model" (seed: u32) {
 
     for index, assignment in reading.assignments() {
       expect assignment.kept_count == model.held.count((_, held) => held.assignment == index)
+    }
+  }
+}
+
+test "the compact text gives the model's values once each, and names their assignments" (
+  seed: u32,
+) {
+  for round in 0..10 {
+    model = draw_model(u64(seed) * 10 + u64(round))
+    if model.refused_line is not none { continue }
+
+    compact = parse(model.text, declared).compact().utf8_lossy()
+    again = parse(compact, declared)
+    expect again.overwrites().is_empty()
+    expect held_in(again).size == model.held.size
+
+    lines = compact.lines()
+    for element, held in held_in(again) {
+      original = model.held.get(element) else panic("the compact text set another element")
+      expect held.value == original.value
+
+      commented = lines[held.line - 1..].first_where(line => line.has('!')) else panic("no comment")
+      expect commented.ends_with("! line {model.assignment_lines[original.assignment]}, col 1")
     }
   }
 }

@@ -1,0 +1,60 @@
+// Writes assignments as standard namelist text.
+
+import ./declarations { Declaration }
+import ./refusal { Position }
+import ./section { Steps }
+import ./shape { Bounds }
+import ./value { Value }
+
+// Lists are wrapped here so that people can read them. A single value is never split.
+const line_width = 80
+
+pub data Repeat { count: Size, value: Value }
+
+pub fn add_value(edit repeats: List<Repeat>, value: Value) {
+  if repeats.last() is some(last) and last.value.is_same(value) {
+    repeats[repeats.size - 1].count += 1
+  } else {
+    repeats.push(Repeat { count: 1, value })
+  }
+}
+
+// Writes a line such as ` a(1:5:2) = 2*7, 8  ! line 3, col 2`.
+pub fn write_assignment(
+  edit out: List<u8>,
+  declaration: Declaration,
+  axes: [Steps],
+  repeats: [Repeat],
+  origin: Position,
+) {
+  var line_start = out.size
+  out.extend(" {slice_name(declaration, axes)} =")
+  for at, repeat in repeats {
+    count = if repeat.count > 1 { "{repeat.count}*" } else { "" }
+    item = concat([" ", count, declaration.element_type.write(repeat.value)])
+    if at > 0 { out.push(',') }
+    if at > 0 and out.size - line_start + item.size >= line_width {
+      out.push('\n')
+      line_start = out.size
+      out.extend("  ")
+    }
+
+    out.extend(item)
+  }
+
+  out.extend("  ! line {origin.line}, col {origin.column}\n")
+}
+
+fn slice_name(declaration: Declaration, axes: [Steps]) -> Text {
+  subscripts = List.filled_by(axes.size, at => subscript(axes[at], declaration.shape[at]))
+  if subscripts.all(each => each == ":") { return declaration.name }
+  "{declaration.name}({subscripts.join(",")})"
+}
+
+fn subscript(axis: Steps, bounds: Bounds) -> Text {
+  if axis.stride == 1 and axis.count == bounds.extent() { return ":" }
+  if axis.count == 1 { return "{axis.first}" }
+
+  range = "{axis.first}:{axis.at(axis.count - 1)}"
+  if axis.stride == 1 { range } else { "{range}:{axis.stride}" }
+}
