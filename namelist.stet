@@ -7,7 +7,7 @@ import ./src/parser { Statement, next_group, next_statement }
 import ./src/refusal { Position, Refusal }
 import ./src/scanner { Scanner }
 import ./src/section { count_slots, slice_offset }
-import ./src/shape { offset_of }
+import ./src/shape { indexes_of, offset_of }
 import ./src/value { Value }
 import ./src/writer { Repeat, add_value, write_assignment }
 
@@ -85,6 +85,16 @@ export fn Reading.offset(self, variable: Size, indexes: [Int]) -> Size? {
   require variable < @cells.size
 
   offset_of(@variables.declarations[variable].shape, indexes)
+}
+
+// Names one of `elements` as the text would, as in `grid(2,-1)`.
+export fn Reading.element_name(self, variable: Size, offset: Size) -> Text {
+  require variable < @cells.size, offset < @cells[variable].size
+
+  declaration = @variables.declarations[variable]
+  if declaration.shape.is_empty() { return declaration.name }
+  indexes = indexes_of(declaration.shape, offset).map(index => "{index}")
+  "{declaration.name}({indexes.join(",")})"
 }
 
 // Every assignment, in the text's order.

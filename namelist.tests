@@ -48,6 +48,11 @@ test "arrays and slices fill with the first index fastest" {
   expect parse("", declared).offset(1, [-1, 1]) == 3
 }
 
+test "an element is named by its indexes" {
+  expect parse("", declared).element_name(1, 3) == "Grid(-1,1)"
+  expect parse("", declared).element_name(2, 0) == "dt"
+}
+
 test "values go on from a single element in array order" {
   expect values("&g grid(1, 0) = 1, 2, 3 /", 1) == ". . 1 2 3 ."
 }

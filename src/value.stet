@@ -12,7 +12,7 @@ pub type Type =
   | logical
   | character(Size)
 
-pub data Complex { real: F64, imaginary: F64 }
+pub data Complex { re: F64, im: F64 }
 
 // A 32-bit number is held exactly, in 64 bits. A string has no trailing blanks, since Fortran pads
 // it to its variable's length.
@@ -31,7 +31,7 @@ pub fn Type.read(self, literal: Literal) -> Value fails BadValue {
     (:integer64, :bare(word)) => :integer(read_integer(word))
     (:real32 | :real64, :bare(word)) => :real(@read_real(word))
     (:complex32 | :complex64, :parenthesized(real, imaginary)) => {
-      :pair(Complex { real: @read_real(real), imaginary: @read_real(imaginary) })
+      :pair(Complex { re: @read_real(real), im: @read_real(imaginary) })
     }
     (:logical, :bare(word)) => :logical(read_logical(word))
     (:character(length), :quoted(string)) => :string(read_string(string, length))
@@ -44,7 +44,7 @@ pub fn Type.write(self, value: Value) -> List<u8> {
   match value {
     :integer(number) => concat(["{number}"])
     :real(number) => concat([@real_text(number)])
-    :pair(pair) => concat(["({@real_text(pair.real)},{@real_text(pair.imaginary)})"])
+    :pair(pair) => concat(["({@real_text(pair.re)},{@real_text(pair.im)})"])
     :logical(is_true) => if is_true { ['T'] } else { ['F'] }
     :string(string) => concat(["'", string.replace("'", "''"), "'"])
   }
@@ -67,7 +67,7 @@ pub fn Type.description(self) -> Text {
 pub fn Value.is_same(self, other: Value) -> Bool {
   if self is :real(a) and other is :real(b) { return a.bits() == b.bits() }
   if self is :pair(a) and other is :pair(b) {
-    return a.real.bits() == b.real.bits() and a.imaginary.bits() == b.imaginary.bits()
+    return a.re.bits() == b.re.bits() and a.im.bits() == b.im.bits()
   }
 
   self == other

@@ -1,0 +1,17 @@
+#!/bin/sh
+set -eu
+# Builds the library for C, and runs its C callers. It runs in the package's folder.
+
+stet build --lib c namelist.stet -o dist/c
+compile() {
+  cc -O2 -Wall -Wextra -Werror -iquote dist/c "hosts/c/$1.c" dist/c/libnamelist.a -pthread -o "dist/$1"
+}
+
+compile launcher
+dist/launcher < hosts/c/forecast.nml > dist/forecast.out
+diff hosts/c/forecast.expected dist/forecast.out
+
+status=0
+echo '&physics drag(:, 1) = 2*0.1, 2*0.2 /' | dist/launcher > dist/refused.out 2>&1 || status=$?
+test "$status" = 1
+echo 'line 1, col 30: too many values: this assignment to drag has room for 3' | diff - dist/refused.out
