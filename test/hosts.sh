@@ -15,3 +15,6 @@ status=0
 echo '&physics drag(:, 1) = 2*0.1, 2*0.2 /' | dist/launcher > dist/refused.out 2>&1 || status=$?
 test "$status" = 1
 echo 'line 1, col 30: too many values: this assignment to drag has room for 3' | diff - dist/refused.out
+
+compile tests
+dist/tests

@@ -1,0 +1,184 @@
+// Tests what only a C caller shows: values crossing into C, threads, memory limits and real sizes.
+
+#include "namelist.h"
+
+#include <assert.h>
+#include <pthread.h>
+#include <stdio.h>
+#include <stdlib.h>
+#include <string.h>
+
+#define COUNT(array) (sizeof(array) / sizeof *(array))
+#define DECLARE(variable, bounds, rank, ...)                          \
+  {.group = {"g", 1, 0}, .name = {variable, sizeof(variable) - 1, 0}, \
+   .shape = {bounds, rank, 0}, .element_type = {__VA_ARGS__}}
+#define ALL(array) ((namelist_DeclarationSlice){array, COUNT(array)})
+
+static namelist_Bounds grid[] = {{-1, 2}, {1, 3}};
+
+enum { COUNTS, SINGLE, DOUBLE, WAVE, FLAGS, NAMES };
+static const namelist_Declaration small[] = {
+    [COUNTS] = DECLARE("n", grid, 2, .kind = namelist_Type_integer64),
+    [SINGLE] = DECLARE("x", NULL, 0, .kind = namelist_Type_real32),
+    [DOUBLE] = DECLARE("y", NULL, 0, .kind = namelist_Type_real64),
+    [WAVE] = DECLARE("z", grid, 1, .kind = namelist_Type_complex64),
+    [FLAGS] = DECLARE("t", grid, 1, .kind = namelist_Type_logical),
+    [NAMES] = DECLARE("s", grid, 1, .kind = namelist_Type_character, .character = 8),
+};
+
+static const char sample[] = "&g n = 12*1, n(2:-1:-2, 2:) = , 2*-5000000000 ! 20\xb0\n"
+                             " x = 1.5e3 y = -0d0 z = (1, -2.5), 2*, (nan,inf)\n"
+                             " t(0) = .true. F s = 'a''\xb0  ', \"\" /\n";
+
+static namelist_Bytes bytes_of(const char *text) {
+  return (namelist_Bytes){(const uint8_t *)text, strlen(text)};
+}
+
+static namelist_Reading accepted(namelist_Bytes text, namelist_DeclarationSlice declarations) {
+  namelist_ReadingOrRefusal result = namelist_parse(text, declarations);
+  assert(result.kind == namelist_ReadingOrRefusal_ok);
+  return result.ok;
+}
+
+static const namelist_Value *value_at(const namelist_Reading *reading, int variable, size_t offset) {
+  namelist_IntOrNone held = namelist_Reading_elements(reading, variable).data[offset];
+  return held.is_some ? &namelist_Reading_settings(reading).data[held.value].value : NULL;
+}
+
+static bool is_same(const namelist_Value *a, const namelist_Value *b) {
+  if (!a || !b) return a == b;
+  assert(a->kind == b->kind);
+  switch (a->kind) {
+  case namelist_Value_integer: return a->integer == b->integer;
+  case namelist_Value_real: return !memcmp(&a->real, &b->real, sizeof a->real);
+  case namelist_Value_pair: return !memcmp(&a->pair, &b->pair, sizeof a->pair);
+  case namelist_Value_logical: return a->logical == b->logical;
+  default:
+    return a->string.size == b->string.size &&
+           (a->string.size == 0 || !memcmp(a->string.data, b->string.data, a->string.size));
+  }
+}
+
+// Checks that the compact text gives the same values, and returns its size.
+static size_t check_compact(const namelist_Reading *reading, namelist_DeclarationSlice declared) {
+  namelist_U8List compact = namelist_Reading_compact(reading);
+  size_t size = compact.size;
+  namelist_Reading again = accepted((namelist_Bytes){compact.data, size}, declared);
+  namelist_drop_U8List(&compact);
+
+  assert(namelist_Reading_overwrites(&again).size == 0);
+  for (size_t variable = 0; variable < declared.size; variable++) {
+    size_t count = namelist_Reading_elements(reading, variable).size;
+    for (size_t offset = 0; offset < count; offset++) {
+      assert(is_same(value_at(reading, variable, offset), value_at(&again, variable, offset)));
+    }
+  }
+
+  namelist_drop_Reading(&again);
+  return size;
+}
+
+static void test_each_type_reaches_c(void) {
+  namelist_Reading reading = accepted(bytes_of(sample), ALL(small));
+  int64_t indexes[] = {0, 2};
+  namelist_IntOrNone at = namelist_Reading_offset(&reading, COUNTS, (namelist_IntSlice){indexes, 2});
+  assert(at.is_some && at.value == 5);
+  assert(value_at(&reading, COUNTS, 5)->integer == -5000000000);
+  assert(value_at(&reading, SINGLE, 0)->real == 1500);
+  assert(value_at(&reading, WAVE, 0)->pair.re == 1 && value_at(&reading, WAVE, 0)->pair.im == -2.5);
+  assert(!value_at(&reading, FLAGS, 0) && value_at(&reading, FLAGS, 1)->logical);
+
+  namelist_U8List name = value_at(&reading, NAMES, 0)->string;
+  assert(name.size == 3 && !memcmp(name.data, "a'\xb0", 3));
+  namelist_drop_Reading(&reading);
+}
+
+static void test_reals_agree_with_libc(void) {
+  for (int round = 0; round < 20000; round++) {
+    char number[64], text[160];
+    sprintf(number, "%d.%d%de%d", rand() % 10, rand(), rand(), rand() % 85 - 48);
+    sprintf(text, "&g x = %s y = %s /", number, number);
+    namelist_Reading reading = accepted(bytes_of(text), ALL(small));
+    assert(value_at(&reading, SINGLE, 0)->real == strtof(number, NULL));
+    assert(value_at(&reading, DOUBLE, 0)->real == strtod(number, NULL));
+    check_compact(&reading, ALL(small));
+    namelist_drop_Reading(&reading);
+  }
+}
+
+static void test_damaged_text_is_read_or_refused(void) {
+  static const char damage[] = "&$/!=(),:*'\"+-.019dtn \n\xff";
+  int accepted_count = 0;
+  for (int round = 0; round < 300000; round++) {
+    char text[sizeof sample];
+    memcpy(text, sample, sizeof sample);
+    for (int left = 1 + rand() % 3; left > 0; left--) {
+      text[rand() % (sizeof sample - 1)] = damage[rand() % sizeof damage];  // A 0 cuts it short.
+    }
+
+    namelist_ReadingOrRefusal result = namelist_parse(bytes_of(text), ALL(small));
+    if (result.kind == namelist_ReadingOrRefusal_ok) {
+      accepted_count++;
+      check_compact(&result.ok, ALL(small));
+      namelist_drop_Reading(&result.ok);
+    } else {
+      assert(result.failed.position.is_some && result.failed.message.size > 0);
+      namelist_drop_Refusal(&result.failed);
+    }
+  }
+
+  assert(accepted_count > 1000);
+}
+
+static void *compact_often(void *reading) {
+  for (int round = 0; round < 2000; round++) check_compact(reading, ALL(small));
+  return NULL;
+}
+
+static void test_threads_share_a_reading(void) {
+  namelist_Reading reading = accepted(bytes_of(sample), ALL(small));
+  pthread_t threads[4];
+  for (int at = 0; at < 4; at++) assert(!pthread_create(&threads[at], NULL, compact_often, &reading));
+  for (int at = 0; at < 4; at++) assert(!pthread_join(threads[at], NULL));
+  namelist_drop_Reading(&reading);
+}
+
+static namelist_Bounds globe[] = {{1, 192}, {1, 144}, {1, 70}};
+static const namelist_Declaration large[] = {DECLARE("q", globe, 3, .kind = namelist_Type_real64)};
+enum { GLOBE_SIZE = 192 * 144 * 70 };
+
+static void test_a_large_field_stays_compact(void) {
+  const char *text = "&g q = 1935360*0 q(::3, :, :) = 645120*1 q(:, 72, :) = 13440*2 /";
+  namelist_Reading reading = accepted(bytes_of(text), ALL(large));
+  assert(check_compact(&reading, ALL(large)) < 500);
+  namelist_drop_Reading(&reading);
+}
+
+static void test_a_large_field_is_read_in_full(void) {
+  char *text = malloc(GLOBE_SIZE * 12), *end = text;
+  assert(text);
+  end += sprintf(end, "&g q =");
+  for (int at = 0; at < GLOBE_SIZE; at++) end += sprintf(end, "%d.5,\n", at);
+  sprintf(end, "/");
+
+  namelist_Reading reading = accepted(bytes_of(text), ALL(large));
+  free(text);
+  for (int at = 0; at < GLOBE_SIZE; at++) assert(value_at(&reading, 0, at)->real == at + 0.5);
+  check_compact(&reading, ALL(large));
+  namelist_drop_Reading(&reading);
+}
+
+static void test_the_caller_survives_a_memory_limit(void) {
+  namelist_Heap heap = {.limit = 1 << 20};
+  assert(namelist_TRY(&heap, namelist_parse(bytes_of(""), ALL(large))) == namelist_OUT_OF_MEMORY);
+}
+
+int main(void) {
+  test_each_type_reaches_c();
+  test_reals_agree_with_libc();
+  test_damaged_text_is_read_or_refused();
+  test_threads_share_a_reading();
+  test_a_large_field_stays_compact();
+  test_a_large_field_is_read_in_full();
+  test_the_caller_survives_a_memory_limit();
+}
