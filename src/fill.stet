@@ -66,6 +66,14 @@ spec fn is_filled(
     }
 }
 
+spec fn reports_losses(replaced: [Replaced], before: [SettingId?], after: [SettingId?]) -> Bool {
+  every offset, held in before {
+    if held is some(setting) and after.get(offset) != some(held) {
+      any lost in replaced { lost.offset == offset and lost.setting == setting }
+    }
+  }
+}
+
 // Puts the runs into a section of an array, and returns the elements that were already set.
 pub fn fill(edit cells: [SettingId?], section: Section, runs: [Run]) -> List<Replaced>
     fails Overrun {
@@ -77,6 +85,9 @@ pub fn fill(edit cells: [SettingId?], section: Section, runs: [Run]) -> List<Rep
       cells.get(section.element(slot)) == (old cells).get(section.element(slot))
     }
   }
+
+  // No element loses a setting without that being reported.
+  claim if succeeds { reports_losses(result, old cells, cells) }
 
   claim fails == overruns(runs, section.size)
   claim if fails { cells == old cells }
@@ -98,6 +109,7 @@ pub fn fill(edit cells: [SettingId?], section: Section, runs: [Run]) -> List<Rep
   for at, run in runs {
     invariant start == min(slots(runs[..at]).size, section.size)
     invariant is_filled(old cells, cells, section, slots(runs[..at]))
+    invariant reports_losses(replaced, old cells, cells)
 
     proof slots_of_prefix(runs, at + 1)
     end = start + min(run.count, section.size - start)
@@ -123,6 +135,8 @@ fn set_slots(
 ) {
   require start <= end <= section.size
 
+  claim reports_losses(replaced, old cells, cells)
+  claim every lost in old replaced { replaced.has(lost) }
   claim every slot in start..end { cells.get(section.element(slot)) == some(some(setting)) }
   claim every offset in 0..cells.size {
     cells[offset] == (old cells)[offset]
@@ -130,6 +144,8 @@ fn set_slots(
   }
 
   for slot in start..end {
+    invariant reports_losses(replaced, old cells, cells)
+    invariant every lost in old replaced { replaced.has(lost) }
     invariant every done in start..slot { cells.get(section.element(done)) == some(some(setting)) }
     invariant every offset in 0..cells.size {
       cells[offset] == (old cells)[offset]

@@ -56,6 +56,9 @@ fn Triplet.steps(self, bounds: Bounds) -> Steps fails BadSubscript {
 
 pub fn Subscript.steps(self, bounds: Bounds) -> Steps fails BadSubscript {
   claim if succeeds { result.fit(bounds) }
+  claim if self is :index(index) {
+    succeeds == bounds.has(index) and if succeeds { result.first == index and result.count == 1 }
+  }
 
   match self {
     :index(index) => Triplet { from: index, to: index }.steps(bounds)
@@ -75,7 +78,7 @@ type Layout = onward(Size) | slice(List<Steps>)
 
 // The elements from an offset to the end of the array.
 pub fn Section.onward(shape: [Bounds], start: Size) -> Section {
-  claim result.size == element_count(shape) - start
+  claim result.shape == shape and result.size == element_count(shape) - start
   claim every slot in 0..result.size { result.element(slot) == start + slot }
 
   count = count_elements(shape) else panic("an array that can't be counted is never declared")
@@ -86,7 +89,7 @@ pub fn Section.onward(shape: [Bounds], start: Size) -> Section {
 pub fn Section.slice(shape: [Bounds], axes: [Steps]) -> Section {
   proved require all_fit(shape, axes)
 
-  claim result.size == slot_count(axes)
+  claim result.shape == shape and result.size == slot_count(axes)
   claim every slot in 0..result.size {
     result.element(slot) == array_order(shape, slot_indexes(axes, slot))
   }
