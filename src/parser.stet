@@ -56,12 +56,18 @@ fn accept_group_end(edit scanner: Scanner, group: Name) -> Bool fails Refusal {
   }
 
   position = scanner.position
+  is_dollar = scanner.rest.starts_with("$")
   if not accept_group_mark(edit scanner) { return scanner.accept('/') }
-  if scanner.name() is some(name) and name != "end" {
-    fail Refusal(:bad_syntax, position, "group {name} starts before group {group.text} is closed")
+
+  name = scanner.name() else {
+    if is_dollar { return true }
+
+    // Its author meant to continue the line, so ending the group here would lose the next one.
+    fail Refusal(:bad_syntax, position, "a namelist's lines go on without an `&`")
   }
 
-  true
+  if name == "end" { return true }
+  fail Refusal(:bad_syntax, position, "group {name} starts before group {group.text} is closed")
 }
 
 // In `dt = 1/3` the slash ends the group. Skipping the rest of that line would silently make dt 1.

@@ -44,6 +44,7 @@ test "subscripts" {
 test complaint {
   "\n&g a=1"             => "2:1 group g is never closed"
   "&g a=1\n&h /"         => "2:1 group h starts before group g is closed"
+  "&g a=1, &\n 2 /"      => "1:9 a namelist's lines go on without an `&`"
   "& g /"                => "1:2 expected a group's name"
   "&g 1 /"               => "1:4 expected a variable's name"
   "&g a 1 /"             => "1:6 expected `=`"
