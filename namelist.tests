@@ -182,3 +182,21 @@ test "a string of any bytes survives the compact text" (bytes: List<u8>) {
   reading = parse(concat([`&g title = "`, bytes.replace(`"`, `""`), `" /`]), title)
   expect parse(reading.compact(), title).settings()[0].value == reading.settings()[0].value
 }
+
+test "only values with the same bits share a repeat count" {
+  numbers = [declare("x", :real64, [(1, 4)]), declare("z", :complex64, [(1, 3)])]
+  reading = parse("&g x = 0, -0, nan, NaN\nz = (1,0), (1.0,0), (1,-0) /", numbers)
+  expect reading.compact().utf8_lossy().lines()[1..3]
+    == [" x = 0, -0, 2*NaN  ! line 1, col 4", " z = 2*(1,0), (1,-0)  ! line 2, col 1"]
+}
+
+fn message(text: Str) -> Text {
+  compact(text) catch refusal { refusal.message }
+}
+
+test message {
+  "&g grid(0, 2) = 1 /"           => "subscript 2 of Grid is outside 0:1"
+  "&g a(1, 1) = 1 /"              => "a takes 1 subscript, not 2"
+  "&g dt = 'soon' /"              => "dt takes a 64-bit real"
+  "&output sites = 'Melbourne' /" => "this doesn't fit sites, which takes a quoted string of at most 6 bytes"
+}
