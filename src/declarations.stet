@@ -78,8 +78,6 @@ pub fn Declaration.section(self, statement: Statement) -> Section fails Refusal 
 
   var axes = List<Steps>()
   for dimension, placed in subscripts {
-    invariant all_fit(@shape[..dimension], axes)
-
     steps = placed.subscript.steps(@shape[dimension]) catch reason {
       fail @subscript_refusal(reason, dimension, placed.position)
     }

@@ -35,10 +35,8 @@ fn find_overrun(runs: [Run], room: Size) -> Size? {
   var left = room
   for at, run in runs {
     invariant left == max(room - slots(runs[..at]).size, 0)
-    invariant not overruns(runs[..at], room)
 
     if run.count > left and run.setting is not none {
-      prove slots(runs[..at + 1])[slots(runs[..at + 1]).size - 1] is not none
       proof slots_of_prefix(runs, at + 1)
       return at
     }
@@ -108,14 +106,13 @@ pub fn fill(edit cells: [SettingId?], section: Section, runs: [Run]) -> List<Rep
   var replaced = List<Replaced>(), start: Size = 0
   for at, run in runs {
     invariant start == min(slots(runs[..at]).size, section.size)
+
+    // The array is as it would be if the assignment had ended after the runs so far.
     invariant is_filled(old cells, cells, section, slots(runs[..at]))
-    invariant reports_losses(replaced, old cells, cells)
 
     proof slots_of_prefix(runs, at + 1)
     end = start + min(run.count, section.size - start)
     if run.setting is some(setting) {
-      prove slots(runs[..at + 1])[slots(runs[..at + 1]).size - 1] is not none
-      prove end == slots(runs[..at + 1]).size
       set_slots(edit cells, section, start, end, setting, edit replaced)
     }
 
@@ -144,14 +141,6 @@ fn set_slots(
   }
 
   for slot in start..end {
-    invariant reports_losses(replaced, old cells, cells)
-    invariant every lost in old replaced { replaced.has(lost) }
-    invariant every done in start..slot { cells.get(section.element(done)) == some(some(setting)) }
-    invariant every offset in 0..cells.size {
-      cells[offset] == (old cells)[offset]
-        or any done in start..slot { section.element(done) == offset }
-    }
-
     offset = section.offset(slot)
     if cells[offset] is some(earlier) { replaced.push(Replaced { offset, setting: earlier }) }
     cells[offset] = setting

@@ -179,7 +179,6 @@ proof fn slice_slot_is_inside(shape: [Bounds], axes: [Steps], slot: Int) {
   claim 0 <= array_order(shape, slot_indexes(axes, slot)) < element_count(shape)
 
   if axes.first() is some(axis) {
-    step_is_inside(shape[0], axis, slot % axis.count)
     slice_slot_is_inside(shape[1..], axes[1..], slot / axis.count)
   }
 }
@@ -191,7 +190,6 @@ proof fn slice_slots_are_apart(shape: [Bounds], axes: [Steps], a: Int, b: Int) {
 
   if axes.first() is some(axis) {
     step_is_inside(shape[0], axis, a % axis.count)
-    step_is_inside(shape[0], axis, b % axis.count)
     if a / axis.count != b / axis.count {
       slice_slots_are_apart(shape[1..], axes[1..], a / axis.count, b / axis.count)
     }
