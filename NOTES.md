@@ -17,3 +17,17 @@ SPEC.md is silent on these, so each has an answer for now.
 5. Each element names the line that its value came from, and every overwritten assignment is reported.
 6. The compact text gives exactly the values that my text did, and names the assignment behind each.
 7. No text, however damaged, crashes the launcher.
+
+## Other rules
+- Empty slots may go past the end of an array, since they set nothing.
+- A slice's end may lie outside the bounds if its stride selects no index there. A slice that selects
+  nothing, such as `a(::-1)`, is refused.
+- A string that's too long for its variable is refused, and not cut short. Trailing blanks don't count.
+- A number that's too large for its type is refused. A real that's too small rounds, possibly to zero.
+- A logical is `T`, `F`, `true` or `false`, with or without dots. Other words that start with T or F
+  are refused.
+- Prose between groups is skipped, but a line there that looks like an assignment is refused.
+- On the line that ends a group, only a comment or another group may follow, so `dt = 1/3` is refused.
+- A lone `&` in a group is refused. It neither continues a line nor ends the group.
+- Setting an element again counts as an overwrite even if its value stays the same.
+- The compact text has groups in the order that they first appear, and variables in the declared order.
