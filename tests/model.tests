@@ -1,181 +1,229 @@
 // Compares the library with a slow model of SPEC.md's rules, on generated texts. The model keeps
-// elements by their indexes, and walks a slice with nested loops.
+// elements by their indexes, and lists every element of a slice.
 
 import random
-import /namelist { Reading, parse }
-import /src/declarations { Declaration }
+import ./samples { Sample, draw_sample }
+import /namelist { Assignment, Overwrite, Reading, Setting, parse }
+import /src/refusal { Position, Problem }
 import /src/shape { Bounds }
+import /src/value { Value }
 
-type Element = (Int, Int, Int)
-
-const box: List<Bounds> = [
-  Bounds { lower: -2, upper: 3 },
-  Bounds { lower: 1, upper: 3 },
-  Bounds { lower: 0, upper: 3 },
-]
-
-const declared: List<Declaration> = [
-  Declaration { group: "g", name: "a", element_type: :integer32, shape: box },
-]
-
-data Held { value: Int, line: Int, assignment: Int }
-
-type Model {
-  text: Text = "&g\n",
-  held: Map<Element, Held> = Map(),
-  // How many elements each assignment lost to each later one.
-  losses: Map<(Int, Int), Int> = Map(),
-  assignment_lines: List<Int> = [],
-  refused_line: Int? = none,
+// An assignment as it was written. A selector is a subscript with its defaults filled in, and an
+// entry is a repeated value or some empty slots.
+pub data Written {
+  variable: Size,
+  position: Position,
+  selectors: List<Selector> = [],
+  entries: List<Entry> = [],
 }
 
-fn walk(from: Int, to: Int, stride: Int) -> List<Int> {
-  var indexes = List<Int>(), index = from
+pub data Selector { from: Int, to: Int, stride: Int, is_range: Bool, position: Position }
+pub data Entry { count: Int, value: Value?, position: Position }
+
+pub data Fault { problem: Problem, position: Position? }
+
+pub type Element = List<Int>
+
+fn walk(selector: Selector, bounds: Bounds) -> List<Int> fails Fault {
+  Selector { from, to, stride, position, .. } = selector
+  var indexes = List<Int>(), index = i128(from)
   while (stride > 0 and index <= to) or (stride < 0 and index >= to) {
-    indexes.push(index)
+    if index < bounds.lower or index > bounds.upper {
+      fail Fault { problem: :out_of_bounds, position }
+    }
+
+    indexes.push(Int(index))
     index += stride
   }
 
+  if indexes.is_empty() { fail Fault { problem: :bad_subscript, position } }
   indexes
 }
 
+// Each later dimension is a loop around those before it.
 fn combinations(axes: [List<Int>]) -> List<Element> {
-  var elements = List<Element>()
-  for k in axes[2] {
-    for j in axes[1] {
-      for i in axes[0] { elements.push((i, j, k)) }
-    }
+  var elements: List<Element> = [[]]
+  for axis in axes {
+    elements = axis.flat_map(index => elements.map(inner => inner + [index]))
   }
 
   elements
 }
 
-fn whole_array() -> List<Element> {
-  combinations(box.map(bounds => walk(bounds.lower, bounds.upper, 1)))
+fn whole_array(shape: [Bounds]) -> List<Element> {
+  combinations(shape.map(bounds => {
+    var indexes = List<Int>()
+    for index in Int(bounds.lower)..=Int(bounds.upper) { indexes.push(index) }
+    indexes
+  }))
 }
 
-// Returns a subscript's text, and the indexes that it selects.
-fn draw_triplet(edit rng: random.Rng, bounds: Bounds) -> (Text, List<Int>) {
-  from = bounds.lower + rng.below(bounds.upper - bounds.lower + 1)
-  to = bounds.lower + rng.below(bounds.upper - bounds.lower + 1)
-  stride = (1 + rng.below(3)) * if to < from { -1 } else { 1 }
-  match rng.below(6) {
-    0 => (":", walk(bounds.lower, bounds.upper, 1))
-    1 => ("{from}:", walk(from, bounds.upper, 1))
-    2 => (":{to}:2", walk(bounds.lower, to, 2))
-    3 => ("{from}", [from])
-    else => ("{from}:{to}:{stride}", walk(from, to, stride))
-  }
-}
-
-// Returns what goes before an `=`, and the elements that it stands for.
-fn draw_target(edit rng: random.Rng) -> (Text, List<Element>) {
-  if rng.below(4) == 0 { return ("a", whole_array()) }
-
-  subscripts = box.map(bounds => draw_triplet(edit rng, bounds))
-  text = "a({subscripts.map(each => each.0).join(",")})"
-  elements = combinations(subscripts.map(each => each.1))
-  if text.has(':') and rng.below(4) > 0 { return (text, elements) }
-
-  (i, j, k) = elements[0]
-  all = whole_array()
-  start = all.find((i, j, k)) else panic("it was drawn within the bounds")
-  ("a({i},{j},{k})", copy all[start..])
-}
-
-// Adds an assignment with an item on each line. Now and then one is too long.
-fn Model.draw_assignment(edit self, edit rng: random.Rng, assignment: Int) {
-  (target, elements) = draw_target(edit rng)
-  @assignment_lines.push(@text.count("\n") + 1)
-  @text.add("{target} =\n")
-  var slot = 0
-  for _ in 0..rng.below(6) {
-    room = elements.size - slot + if rng.below(20) == 0 { 2 } else { 0 }
-    if room <= 0 { return }
-
-    count = 1 + rng.below(min(room, 30))
-    repeat = if count == 1 { "" } else { "{count}*" }
-    if rng.below(3) == 0 {
-      @text.add("{repeat},\n")
-    } else {
-      held = Held { value: rng.below(3), line: @text.count("\n") + 1, assignment }
-      @text.add("{repeat}{held.value},\n")
-      for at in slot..slot + count { @set(elements.get(at), held) }
-    }
-
-    slot += count
-  }
-}
-
-fn Model.set(edit self, place: Element?, held: Held) {
-  element = place else {
-    @refused_line = @refused_line else held.line
-    return
+// The elements that an assignment may set, in the order that they fill.
+pub fn selected(shape: [Bounds], written: Written) -> List<Element> fails Fault {
+  selectors = written.selectors
+  if selectors.is_empty() { return whole_array(shape) }
+  if selectors.size != shape.size {
+    fail Fault { problem: :bad_subscript, position: written.position }
   }
 
-  if @held.get(element) is some(lost) { @losses.increment((lost.assignment, held.assignment)) }
-  @held[element] = held
+  elements = combinations(List.filled_by(shape.size, at => walk(selectors[at], shape[at])))
+  if selectors.any(selector => selector.is_range) { return elements }
+
+  all = whole_array(shape)
+  start = all.find(elements[0]) else panic("each index is within its bounds")
+  copy all[start..]
 }
 
-fn draw_model(seed: u64) -> Model {
-  var rng = random.new(seed), model = Model {}
-  for assignment in 0..rng.below(9) { model.draw_assignment(edit rng, assignment) }
-  model.text.add("/\n")
+data Loss { earlier: Size, later: Size, offset: Size }
+
+type Model {
+  // What each element holds, by its variable and its indexes.
+  held: Map<(Size, Element), Setting> = Map(),
+  settings: List<Setting> = [],
+  // An item for each time that an element lost a value.
+  losses: List<Loss> = [],
+}
+
+fn Model.new(sample: Sample) -> Model fails Fault {
+  var model = Model {}
+  for assignment, written in sample.assignments {
+    model.apply(sample.declared[written.variable].shape, written, assignment)
+  }
+
   model
 }
 
-fn held_in(reading: Reading) -> Map<Element, Held> {
-  var held = Map<Element, Held>()
-  for offset, element in whole_array() {
-    id = reading.elements(0)[offset] else continue
-    setting = reading.settings()[id]
-    :integer(value) = setting.value else panic("a holds integers")
-    held[element] = Held { value, line: setting.position.line, assignment: setting.assignment }
+fn Model.apply(edit self, shape: [Bounds], written: Written, assignment: Size) fails Fault {
+  all = whole_array(shape)
+  var left = selected(shape, written).reversed()
+  for Entry { count, value: given, position } in written.entries {
+    places = List.filled_by(count, _ => left.pop())
+    value = given else continue
+    setting = Setting { value, position, assignment }
+    @settings.push(setting)
+    for place in places {
+      element = place else fail Fault { problem: :too_many_values, position }
+      if @held.put((written.variable, element), setting) is some(lost) {
+        offset = all.find(element) else panic("it's within the bounds")
+        @losses.push(Loss { earlier: lost.assignment, later: assignment, offset })
+      }
+    }
+  }
+}
+
+fn Model.assignments(self, sample: Sample) -> List<Assignment> {
+  List.filled_by(sample.assignments.size, at => {
+    Written { variable, position, entries, .. } = sample.assignments[at]
+    set_count = entries.filter(entry => entry.value is not none).sum(entry => entry.count)
+    kept_count = @held.count((_, setting) => setting.assignment == at)
+    Assignment { variable, position, set_count, kept_count }
+  })
+}
+
+fn Model.overwrites(self) -> List<Overwrite> {
+  var overwrites = List<Overwrite>()
+  for (earlier, later), losses in @losses.group_by(loss => (loss.earlier, loss.later)) {
+    first_offset = losses.map(loss => loss.offset).sorted()[0]
+    overwrites.push(Overwrite { earlier, later, element_count: losses.size, first_offset })
+  }
+
+  overwrites.sorted_by(each => (each.later, each.earlier))
+}
+
+fn held_in(reading: Reading, sample: Sample) -> Map<(Size, Element), Setting> {
+  var held = Map<(Size, Element), Setting>()
+  for variable, declaration in sample.declared {
+    for offset, element in whole_array(declaration.shape) {
+      id = reading.elements(variable)[offset] else continue
+      held[(variable, element)] = reading.settings()[id]
+    }
   }
 
   held
 }
 
-test "values, lines, overwrites and refusals agree with the model" (seed: u32) {
-  for round in 0..10 {
-    model = draw_model(u64(seed) * 10 + u64(round))
-    reading = parse(model.text, declared) catch refusal {
-      expect refusal.problem == :too_many_values and refusal.position?.line == model.refused_line
+fn samples(seed: u64, count: Size = 10) -> List<Sample> {
+  var rng = random.new(seed)
+  List.filled_by(count, _ => draw_sample(edit rng))
+}
+
+test "values, positions, overwrites and refusals agree with the model" (seed: u64) {
+  for sample in samples(seed) {
+    model = Model(sample) catch fault {
+      expect parse(sample.text, sample.declared) fails refusal
+        and Fault { problem: refusal.problem, position: refusal.position } == fault
       continue
     }
 
-    expect model.refused_line is none
-    expect held_in(reading) == model.held
-    expect reading.overwrites().size == model.losses.size
-    for overwrite in reading.overwrites() {
-      expect model.losses.get((overwrite.earlier, overwrite.later)) == overwrite.element_count
-    }
+    reading = parse(sample.text, sample.declared)
+    expect held_in(reading, sample) == model.held
+    expect reading.settings() == model.settings
+    expect reading.assignments() == model.assignments(sample)
+    expect reading.overwrites() == model.overwrites()
+  }
+}
 
-    for index, assignment in reading.assignments() {
-      expect assignment.kept_count == model.held.count((_, held) => held.assignment == index)
+test "elements are numbered and named in the model's order" (seed: u64) {
+  declared = samples(seed, 1)[0].declared
+  reading = parse("", declared)
+  for variable, declaration in declared {
+    elements = whole_array(declaration.shape)
+    expect reading.elements(variable).size == elements.size
+    for offset, element in elements {
+      indexes = element.map(index => "{index}").join(",")
+      subscripts = if element.is_empty() { "" } else { "({indexes})" }
+      expect reading.offset(variable, element) == offset
+      expect reading.element_name(variable, offset) == "{declaration.name}{subscripts}"
     }
   }
 }
 
 test "the compact text gives the model's values once each, and names their assignments" (
-  seed: u32,
+  seed: u64,
 ) {
-  for round in 0..10 {
-    model = draw_model(u64(seed) * 10 + u64(round))
-    if model.refused_line is not none { continue }
-
-    compact = parse(model.text, declared).compact().utf8_lossy()
-    again = parse(compact, declared)
+  for sample in samples(seed) {
+    model = Model(sample) catch _ { continue }
+    compact = parse(sample.text, sample.declared).compact().utf8_lossy()
+    again = parse(compact, sample.declared)
+    held = held_in(again, sample)
     expect again.overwrites().is_empty()
-    expect held_in(again).size == model.held.size
+    expect held.size == model.held.size
 
     lines = compact.lines()
-    for element, held in held_in(again) {
+    for element, setting in held {
       original = model.held.get(element) else panic("the compact text set another element")
-      expect held.value == original.value
+      expect setting.value == original.value
 
-      commented = lines[held.line - 1..].first_where(line => line.has('!')) else panic("no comment")
-      expect commented.ends_with("! line {model.assignment_lines[original.assignment]}, col 1")
+      origin = sample.assignments[original.assignment].position
+      commented = lines[setting.position.line - 1..].first_where(line => line.contains("! line"))
+      expect commented?.ends_with("! line {origin.line}, col {origin.column}") == true
     }
+
+    // Groups keep the text's order, and their variables have the declared one.
+    groups = Set.of(sample.groups).keys()
+    expect lines.filter_map(line => line.strip_prefix("&")).join(" ") == groups.join(" ")
+    order = again.assignments().map(each => {
+      group = groups.find(sample.declared[each.variable].group.lower_ascii())
+      (group else panic("the compact text has another group"), each.variable)
+    })
+
+    expect order.is_sorted()
+  }
+}
+
+test "the samples have plenty of overwrites, and each kind of fault" {
+  var outcomes = List<Text>()
+  for sample in samples(1, 300) {
+    model = Model(sample) catch fault {
+      outcomes.push(fault.problem.name)
+      continue
+    }
+
+    outcomes.push(if model.losses.is_empty() { "accepted" } else { "overwritten" })
+  }
+
+  expect outcomes.count(outcome => outcome == "overwritten") >= 75
+  for problem in ["too_many_values", "out_of_bounds", "bad_subscript"] {
+    expect outcomes.count(outcome => outcome == problem) >= 10
   }
 }
