@@ -3,6 +3,7 @@
 #include "namelist.h"
 
 #include <assert.h>
+#include <ctype.h>
 #include <pthread.h>
 #include <stdio.h>
 #include <stdlib.h>
@@ -106,6 +107,56 @@ static void test_reals_agree_with_libc(void) {
   }
 }
 
+// Digits far beyond a type's precision can still decide how a real rounds.
+static void test_long_numbers_are_read_exactly(void) {
+  static const char *const halves[][2] = {
+      {"1.00000000000000011102230246251565404236316680908203125", "1"},
+      {"1.00000000000000011102230246251565404236316680908203125", ""},
+      {"1.000000059604644775390625", "1"},
+      {"0.", "25e1000001"}, {"25", "e-1000001"}, {"1e", "5"}, {"-1e-9", ""}, {"0e9", ""},
+  };
+
+  enum { ZEROS = 1000000 };
+  static char number[ZEROS + 100], text[3 * sizeof number + 100];
+  for (size_t at = 0; at < COUNT(halves); at++) {
+    sprintf(number, "%.60s%0*d%.20s", halves[at][0], ZEROS, 0, halves[at][1]);
+    sprintf(text, "&g x = %s y = %s n = -%0*d /", number, number, ZEROS, 7);
+    namelist_Reading reading = accepted(bytes_of(text), ALL(small));
+    assert(value_at(&reading, SINGLE, 0)->real == strtof(number, NULL));
+    assert(value_at(&reading, DOUBLE, 0)->real == strtod(number, NULL));
+    assert(value_at(&reading, COUNTS, 0)->integer == -7);
+    namelist_drop_Reading(&reading);
+  }
+}
+
+// Whether a position is at one of the text's bytes, or at its end.
+static bool is_in_text(namelist_Position position, namelist_Bytes text) {
+  int64_t line = 1, column = 1;
+  for (size_t at = 0; line != position.line || column != position.column; at++) {
+    if (at == text.size) return false;
+    column = text.data[at] == '\n' ? 1 : column + 1;
+    line += text.data[at] == '\n';
+  }
+
+  return true;
+}
+
+// Checks that a text either reads back from its compact form, or is refused at a place in it.
+// Returns whether it was read.
+static bool check_any_text(namelist_Bytes text, namelist_DeclarationSlice declared) {
+  namelist_ReadingOrRefusal result = namelist_parse(text, declared);
+  if (result.kind == namelist_ReadingOrRefusal_ok) {
+    check_compact(&result.ok, declared);
+    namelist_drop_Reading(&result.ok);
+    return true;
+  }
+
+  assert(result.failed.position.is_some && result.failed.message.size > 0);
+  assert(is_in_text(result.failed.position.value, text));
+  namelist_drop_Refusal(&result.failed);
+  return false;
+}
+
 static void test_damaged_text_is_read_or_refused(void) {
   static const char damage[] = "&$/!=(),:*'\"+-.019dtn \n\xff";
   int accepted_count = 0;
@@ -116,18 +167,85 @@ static void test_damaged_text_is_read_or_refused(void) {
       text[rand() % (sizeof sample - 1)] = damage[rand() % sizeof damage];  // A 0 cuts it short.
     }
 
-    namelist_ReadingOrRefusal result = namelist_parse(bytes_of(text), ALL(small));
-    if (result.kind == namelist_ReadingOrRefusal_ok) {
-      accepted_count++;
-      check_compact(&result.ok, ALL(small));
-      namelist_drop_Reading(&result.ok);
-    } else {
-      assert(result.failed.position.is_some && result.failed.message.size > 0);
-      namelist_drop_Refusal(&result.failed);
-    }
+    accepted_count += check_any_text(bytes_of(text), ALL(small));
   }
 
   assert(accepted_count > 1000);
+}
+
+static namelist_Bounds corner[] = {{INT32_MAX - 2, INT32_MAX}, {INT32_MIN, INT32_MIN + 2}};
+static namelist_Bounds hollow[] = {{INT32_MIN, INT32_MAX}, {INT32_MIN, INT32_MAX}, {INT32_MAX, INT32_MIN}};
+static const namelist_Declaration extreme[] = {
+    DECLARE("n", corner, 2, .kind = namelist_Type_integer32),
+    DECLARE("x", corner + 1, 1, .kind = namelist_Type_real32),
+    DECLARE("t", hollow, 3, .kind = namelist_Type_logical),
+    DECLARE("s", corner, 1, .kind = namelist_Type_character, .character = 0),
+};
+
+static const char extreme_sample[] =
+    "$g n = 9*-2147483648 n(2147483647:2147483645:-2, -2147483648:) = 4*2147483647 $end\n"
+    "&g x(-2147483646:-2147483649:-2) = 3.4028235e38, 1e-45, 9223372036854775807*\n"
+    " t = , , s(2147483647) = ' ' n(2147483646, -2147483647) = 1, , 2 /\n";
+
+static const char *const pieces[] = {
+    "2147483647", "2147483648", "-2147483648", "-2147483649", "4294967296", "72057594037927937",
+    "9223372036854775807", "9223372036854775808", "-9223372036854775808", "-9223372036854775809",
+    "9223372036854775807*", " 9223372036854775807* ", ":9223372036854775807", ":-9223372036854775808",
+    "e2147483648", "d-9223372036854775808", " t(:,:,:) = ", " t(1,1,1) = ", " x(::-1) = ", "-nan",
+    "&g ", "&end", "\r\n", "\xef\xbb\xbf", "", "0", "9", ",", ":", "(", "'", " ", "\n", "!", "=", "n",
+};
+
+enum { MOST_EDITS = 4, LONGEST_RUN = 5000 };
+
+// Puts something in place of a few bytes, of a number or of nothing. Returns the new size.
+static size_t splice(uint8_t *text, size_t size) {
+  size_t start = rand() % (size + 1), end = start;
+  if (rand() % 3 == 0) {
+    for (int left = rand() % 12; left > 0 && end < size; left--) end++;
+  } else if (rand() % 2 == 0) {
+    while (start > 0 && (isdigit(text[start - 1]) || text[start - 1] == '-')) start--;
+    while (end < size && isdigit(text[end])) end++;
+  }
+
+  uint8_t added[LONGEST_RUN];
+  const char *piece = pieces[rand() % COUNT(pieces)];
+  size_t count = strlen(piece);
+  memcpy(added, piece, count);
+  switch (rand() % 8) {
+  case 0:  // A very long number, name, list or gap.
+    count = rand() % LONGEST_RUN;
+    memset(added, piece[0], count);
+    break;
+  case 1:  // Any byte at all.
+    count = 1;
+    added[0] = rand();
+    break;
+  case 2:  // Another part of the text.
+    count = rand() % (size < 40 ? size + 1 : 40);
+    memcpy(added, text + rand() % (size - count + 1), count);
+    break;
+  }
+
+  memmove(text + start + count, text + end, size - end);
+  memcpy(text + start, added, count);
+  return size - (end - start) + count;
+}
+
+static void test_spliced_text_is_read_or_refused(const char *original, namelist_DeclarationSlice declared) {
+  assert(check_any_text(bytes_of(original), declared));
+  uint8_t *text = malloc(strlen(original) + MOST_EDITS * LONGEST_RUN);
+  assert(text);
+
+  int accepted_count = 0;
+  for (int round = 0; round < 200000; round++) {
+    size_t size = strlen(original);
+    memcpy(text, original, size);
+    for (int left = 1 + rand() % MOST_EDITS; left > 0; left--) size = splice(text, size);
+    accepted_count += check_any_text((namelist_Bytes){text, size}, declared);
+  }
+
+  assert(accepted_count > 1000);
+  free(text);
 }
 
 static void *compact_often(void *reading) {
@@ -176,7 +294,10 @@ static void test_the_caller_survives_a_memory_limit(void) {
 int main(void) {
   test_each_type_reaches_c();
   test_reals_agree_with_libc();
+  test_long_numbers_are_read_exactly();
   test_damaged_text_is_read_or_refused();
+  test_spliced_text_is_read_or_refused(sample, ALL(small));
+  test_spliced_text_is_read_or_refused(extreme_sample, ALL(extreme));
   test_threads_share_a_reading();
   test_a_large_field_stays_compact();
   test_a_large_field_is_read_in_full();
