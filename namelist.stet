@@ -7,7 +7,7 @@ import ./src/parser { Statement, next_group, next_statement }
 import ./src/refusal { Position, Refusal }
 import ./src/scanner { Scanner }
 import ./src/section { count_slots, slice_offset }
-import ./src/shape { indexes_of, offset_of }
+import ./src/shape { array_order, element_at, element_count, indexes_of, is_element, offset_of }
 import ./src/value { Value }
 import ./src/writer { Repeat, add_value, write_assignment }
 
@@ -51,6 +51,10 @@ pub type Reading {
   // The text's groups, in the order that they first appear.
   groups: Set<Text> = Set(),
 }
+  claim @cells.size == @variables.declarations.size
+  claim every variable, cells in @cells {
+    cells.size == element_count(@variables.declarations[variable].shape)
+  }
 
 // Applies the text's assignments in order. If any part of it is refused, nothing is returned.
 export fn parse(text: [u8], declarations: [Declaration]) -> Reading fails Refusal {
@@ -84,12 +88,24 @@ export fn Reading.settings(self) -> [Setting] { @settings }
 export fn Reading.offset(self, variable: Size, indexes: [Int]) -> Size? {
   require variable < @cells.size
 
+  spec shape = @variables.declarations[variable].shape
+  claim (result is not none) == is_element(shape, indexes)
+  claim if result is some(offset) {
+    offset == array_order(shape, indexes) and offset < @elements(variable).size
+  }
+
   offset_of(@variables.declarations[variable].shape, indexes)
 }
 
 // Names one of `elements` as the text would, as in `grid(2,-1)`.
 export fn Reading.element_name(self, variable: Size, offset: Size) -> Text {
   require variable < @cells.size, offset < @cells[variable].size
+
+  spec declared = @variables.declarations[variable]
+  spec subscripts = element_at(declared.shape, offset).map(index => signed_decimal(index))
+  claim result.bytes
+    == declared.name.bytes
+      + if subscripts.is_empty() { [] } else { ['('] + subscripts.join(",") + [')'] }
 
   declaration = @variables.declarations[variable]
   if declaration.shape.is_empty() { return declaration.name }

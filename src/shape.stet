@@ -48,13 +48,53 @@ pub fn offset_of(shape: [Bounds], indexes: [Int]) -> Size? {
   indexes[0] - shape[0].lower + shape[0].extent() * outer
 }
 
+// The indexes of the element at an offset.
+pub spec fn element_at(shape: [Bounds], offset: Int) -> [Int] {
+  claim result.size == shape.size
+  claim if 0 <= offset < element_count(shape) {
+    is_element(shape, result) and array_order(shape, result) == offset
+  }
+
+  bounds = shape.first() else return []
+  extent = max(bounds.extent(), 1)
+  [bounds.lower + offset % extent] + element_at(shape[1..], offset / extent)
+}
+
 // Returns the indexes of one of the array's elements.
 pub fn indexes_of(shape: [Bounds], offset: Size) -> List<Int> {
+  proved require offset < element_count(shape)
+
+  claim result == element_at(shape, offset)
+  claim never panics
+
   var indexes = List<Int>(), outer = offset
-  for bounds in shape {
+  for at, bounds in shape {
+    invariant indexes + element_at(shape[at..], outer) == element_at(shape, offset)
+    invariant element_count(shape[at..]) > 0
+
     indexes.push(bounds.lower + outer % bounds.extent())
     outer /= bounds.extent()
   }
 
   indexes
+}
+
+// `indexes_of` and `offset_of` undo each other.
+pub proof fn numbering_is_reversible(shape: [Bounds], indexes: [Int], offset: Size) {
+  require offset < element_count(shape)
+
+  claim if offset_of(shape, indexes) returns found {
+    (found == offset) == (indexes_of(shape, offset) == indexes)
+  }
+
+  if is_element(shape, indexes) { offset_names_its_element(shape, indexes) }
+}
+
+pub proof fn offset_names_its_element(shape: [Bounds], indexes: [Int]) {
+  require is_element(shape, indexes)
+
+  claim 0 <= array_order(shape, indexes) < element_count(shape)
+  claim element_at(shape, array_order(shape, indexes)) == indexes
+
+  if not shape.is_empty() { offset_names_its_element(shape[1..], indexes[1..]) }
 }
