@@ -1,10 +1,10 @@
 // The variables that the launcher declares, and how the text's names and subscripts refer to them.
 
-import ./parser { Name, Statement }
+import ./parser { Name, PlacedSubscript, Statement }
 import ./refusal { Position, Refusal }
 import ./scanner { is_name }
 import ./section { BadSubscript, Section, Steps, all_fit }
-import ./shape { Bounds, count_elements, offset_of }
+import ./shape { Bounds, array_order, count_elements, offset_of }
 import ./value { Literal, Type, Value }
 
 pub data Declaration {
@@ -66,8 +66,50 @@ pub fn Declaration.element_count(self) -> Size {
   count_elements(@shape) else panic("an array that can't be counted is never declared")
 }
 
+// A bare name stands for the whole array, and a name with any triplet for a slice. Plain indexes
+// stand for their element and all those after it.
+pub spec fn Declaration.selects(self, subscripts: [PlacedSubscript], section: Section) -> Bool {
+  if section.shape != @shape { return false }
+  if subscripts.is_empty() { return section.layout is :onward(0) }
+  if subscripts.size != @shape.size { return false }
+  if subscripts.any(placed => placed.subscript is :triplet(_)) {
+    return section.layout is :slice(axes)
+      and every at, placed in subscripts { placed.subscript.selects(@shape[at], axes[at]) }
+  }
+
+  indexes = range_list(0, @shape.size).map(at => subscripts[at].subscript.start(@shape[at]))
+  section.layout is :onward(start) and start == array_order(@shape, indexes)
+}
+
+pub spec fn Declaration.allows(self, subscripts: [PlacedSubscript]) -> Bool {
+  subscripts.is_empty()
+    or (subscripts.size == @shape.size
+      and every at, placed in subscripts { placed.subscript.fault(@shape[at]) is none })
+}
+
+// The wrong number of subscripts is refused at the name, and otherwise the first bad one is.
+pub spec fn Declaration.blames_subscript(self, statement: Statement, refusal: Refusal) -> Bool {
+  subscripts = statement.subscripts
+  if subscripts.size != @shape.size {
+    return refusal.is_for(:bad_subscript, statement.name.position)
+  }
+
+  any at, placed in subscripts {
+    placed.subscript.fault(@shape[at]) is some(fault)
+      and (every before in 0..at { subscripts[before].subscript.fault(@shape[before]) is none })
+      and refusal.is_for(
+        if fault is :out_of_bounds { :out_of_bounds } else { :bad_subscript },
+        placed.position,
+      )
+  }
+}
+
 // Returns the elements that an assignment to this variable may set.
 pub fn Declaration.section(self, statement: Statement) -> Section fails Refusal {
+  claim succeeds == @allows(statement.subscripts)
+  claim if succeeds { @selects(statement.subscripts, result) }
+  claim if fails refusal { @blames_subscript(statement, refusal) }
+
   subscripts = statement.subscripts
   if subscripts.is_empty() { return Section.onward(@shape, 0) }
   if subscripts.size != @shape.size {
@@ -78,6 +120,12 @@ pub fn Declaration.section(self, statement: Statement) -> Section fails Refusal 
 
   var axes = List<Steps>()
   for dimension, placed in subscripts {
+    invariant axes.size == dimension and all_fit(@shape[..dimension], axes)
+    invariant every at in 0..dimension {
+      subscripts[at].subscript.selects(@shape[at], axes[at])
+        and subscripts[at].subscript.fault(@shape[at]) is none
+    }
+
     steps = placed.subscript.steps(@shape[dimension]) catch reason {
       fail @subscript_refusal(reason, dimension, placed.position)
     }

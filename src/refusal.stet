@@ -28,6 +28,10 @@ pub data Refusal {
   message: Text,
 }
 
+pub spec fn Refusal.is_for(self, problem: Problem, position: Position) -> Bool {
+  @problem == problem and @position == position
+}
+
 pub fn Refusal.new(problem: Problem, position: Position?, take message: Text) -> Refusal {
   Refusal { problem, position, message }
 }

@@ -20,6 +20,45 @@ spec fn Steps.fit(self, bounds: Bounds) -> Bool {
   bounds.lower <= @first <= bounds.upper and bounds.lower <= @index(@count - 1) <= bounds.upper
 }
 
+// A plain index selects what `index:index` does.
+pub spec fn Subscript.start(self, bounds: Bounds) -> Int {
+  match self {
+    :index(index) => index
+    :triplet(triplet) => triplet.from else Int(bounds.lower)
+  }
+}
+
+spec fn Subscript.end(self, bounds: Bounds) -> Int {
+  match self {
+    :index(index) => index
+    :triplet(triplet) => triplet.to else Int(bounds.upper)
+  }
+}
+
+spec fn Subscript.stride(self) -> Int {
+  if self is :triplet(triplet) { triplet.stride } else { 1 }
+}
+
+// How many indexes it selects, by Fortran's rule for the passes of a DO loop.
+spec fn Subscript.count(self, bounds: Bounds) -> Int {
+  if @stride() == 0 { return 0 }
+  max((@end(bounds) - @start(bounds) + @stride()) / @stride(), 0)
+}
+
+pub spec fn Subscript.selects(self, bounds: Bounds, steps: Steps) -> Bool {
+  steps.first == @start(bounds) and steps.stride == @stride() and steps.count == @count(bounds)
+}
+
+pub spec fn Subscript.fault(self, bounds: Bounds) -> BadSubscript? {
+  if @stride() == 0 { return :zero_stride }
+  if @count(bounds) == 0 { return :empty_slice }
+
+  first = @start(bounds)
+  last = first + (@count(bounds) - 1) * @stride()
+  if min(first, last) < bounds.lower or max(first, last) > bounds.upper { return :out_of_bounds }
+  none
+}
+
 // Returns the indexes that a triplet selects. As in Fortran, its end may lie outside the bounds, as
 // long as the stride steps over everything out there.
 fn Triplet.steps(self, bounds: Bounds) -> Steps fails BadSubscript {
@@ -55,7 +94,9 @@ fn Triplet.steps(self, bounds: Bounds) -> Steps fails BadSubscript {
 }
 
 pub fn Subscript.steps(self, bounds: Bounds) -> Steps fails BadSubscript {
-  claim if succeeds { result.fit(bounds) }
+  claim if succeeds { result.fit(bounds) and @selects(bounds, result) }
+  claim succeeds == (@fault(bounds) is none)
+  claim if fails reason { @fault(bounds) == reason }
   claim if self is :index(index) {
     succeeds == bounds.has(index) and if succeeds { result.first == index and result.count == 1 }
   }
@@ -68,13 +109,17 @@ pub fn Subscript.steps(self, bounds: Bounds) -> Steps fails BadSubscript {
 
 // The elements that an assignment may set. Its values go into the section's slots, which are
 // numbered from 0.
-pub type Section { pub readonly shape: List<Bounds>, pub readonly size: Size, layout: Layout }
+pub type Section {
+  pub readonly shape: List<Bounds>,
+  pub readonly size: Size,
+  pub readonly layout: Layout,
+}
   claim match @layout {
     :onward(start) => start + @size == element_count(@shape)
     :slice(axes) => all_fit(@shape, axes) and @size == slot_count(axes)
   }
 
-type Layout = onward(Size) | slice(List<Steps>)
+pub type Layout = onward(Size) | slice(List<Steps>)
 
 // The elements from an offset to the end of the array.
 pub fn Section.onward(shape: [Bounds], start: Size) -> Section {
