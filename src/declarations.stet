@@ -22,10 +22,31 @@ pub type Variables {
   // Each variable's index, by its group and then its name, both in lower case.
   groups: Map<Text, Map<Text, Size>>,
 }
+  claim is_index_of(@groups, @declarations)
+
+pub spec fn Declaration.is_named(self, group: Text, name: Text) -> Bool {
+  @group.lower_ascii() == group and @name.lower_ascii() == name
+}
+
+spec fn is_index_of(groups: Map<Text, Map<Text, Size>>, declarations: [Declaration]) -> Bool {
+  (every variable, declaration in declarations {
+    groups.get(declaration.group.lower_ascii()) is some(members)
+      and members.get(declaration.name.lower_ascii()) == variable
+  })
+    and every group, members in groups {
+      every name, variable in members {
+        variable < declarations.size and declarations[variable].is_named(group, name)
+      }
+    }
+}
 
 pub fn Variables.new(declarations: [Declaration]) -> Variables fails Refusal {
+  claim if succeeds { result.declarations == declarations }
+
   var groups = Map<Text, Map<Text, Size>>()
   for variable, declaration in declarations {
+    invariant is_index_of(groups, declarations[..variable])
+
     group = declaration.group.lower_ascii()
     name = declaration.name.lower_ascii()
     if not is_name(group) or group == "end" { fail declaration.refusal("has a bad group name") }
@@ -49,6 +70,13 @@ pub fn Variables.check_group(self, group: Name) fails Refusal {
 }
 
 pub fn Variables.find(self, group: Name, name: Name) -> Size fails Refusal {
+  claim if succeeds { result < @declarations.size }
+  claim every variable, declaration in @declarations {
+    declaration.is_named(group.text, name.text) == (succeeds and result == variable)
+  }
+
+  claim if fails refusal { refusal.is_for(:unknown_variable, name.position) }
+
   if @groups.get(group.text) is some(members) and members.get(name.text) is some(variable) {
     return variable
   }

@@ -59,8 +59,7 @@ spec fn is_filled(
       if setting is not none { after.get(section.element(slot)) == some(setting) }
     })
     and every offset in 0..after.size {
-      after[offset] == before[offset]
-        or any slot, setting in settings { setting is not none and section.element(slot) == offset }
+      after[offset] == before[offset] or sets(section, settings, offset)
     }
 }
 
@@ -69,6 +68,36 @@ spec fn reports_losses(replaced: [Replaced], before: [SettingId?], after: [Setti
     if held is some(setting) and after.get(offset) != some(held) {
       any lost in replaced { lost.offset == offset and lost.setting == setting }
     }
+  }
+}
+
+// Whether one of the slots gives this element a value.
+pub spec fn sets(section: Section, settings: [SettingId?], offset: Int) -> Bool {
+  any slot, setting in settings { setting is not none and section.element(slot) == offset }
+}
+
+// Each item is about a different element, and has the setting which that held.
+pub spec fn are_held_in(replaced: [Replaced], before: [SettingId?]) -> Bool {
+  every at, lost in replaced {
+    lost.offset < before.size
+      and before[lost.offset] == lost.setting
+      and every earlier in 0..at { replaced[earlier].offset != lost.offset }
+  }
+}
+
+pub spec fn lists(replaced: [Replaced], offset: Int) -> Bool {
+  any lost in replaced { lost.offset == offset }
+}
+
+// The list has just the elements that had a value and were given another, once each.
+spec fn lists_exactly(
+  replaced: [Replaced],
+  before: [SettingId?],
+  section: Section,
+  settings: [SettingId?],
+) -> Bool {
+  are_held_in(replaced, before) and every offset, held in before {
+    lists(replaced, offset) == (held is not none and sets(section, settings, offset))
   }
 }
 
@@ -86,6 +115,7 @@ pub fn fill(edit cells: [SettingId?], section: Section, runs: [Run]) -> List<Rep
 
   // No element loses a setting without that being reported.
   claim if succeeds { reports_losses(result, old cells, cells) }
+  claim if succeeds { lists_exactly(result, old cells, section, slots(runs)) }
 
   claim fails == overruns(runs, section.size)
   claim if fails { cells == old cells }
@@ -109,6 +139,7 @@ pub fn fill(edit cells: [SettingId?], section: Section, runs: [Run]) -> List<Rep
 
     // The array is as it would be if the assignment had ended after the runs so far.
     invariant is_filled(old cells, cells, section, slots(runs[..at]))
+    invariant lists_exactly(replaced, old cells, section, slots(runs[..at]))
 
     proof slots_of_prefix(runs, at + 1)
     end = start + min(run.count, section.size - start)
@@ -134,6 +165,13 @@ fn set_slots(
 
   claim reports_losses(replaced, old cells, cells)
   claim every lost in old replaced { replaced.has(lost) }
+  claim (old replaced).is_prefix_of(replaced)
+  claim are_held_in(replaced[old replaced.size..], old cells)
+  claim every offset, held in old cells {
+    lists(replaced[old replaced.size..], offset)
+      == (held is not none and any slot in start..end { section.element(slot) == offset })
+  }
+
   claim every slot in start..end { cells.get(section.element(slot)) == some(some(setting)) }
   claim every offset in 0..cells.size {
     cells[offset] == (old cells)[offset]
@@ -141,6 +179,22 @@ fn set_slots(
   }
 
   for slot in start..end {
+    invariant (old replaced).is_prefix_of(replaced)
+    invariant are_held_in(replaced[old replaced.size..], old cells)
+    invariant every offset, held in old cells {
+      lists(replaced[old replaced.size..], offset)
+        == (held is not none and any done in start..slot { section.element(done) == offset })
+    }
+
+    invariant every offset in 0..cells.size {
+      cells[offset] == (old cells)[offset]
+        or any done in start..slot { section.element(done) == offset }
+    }
+
+    prove every done in start..slot { section.element(done) != section.element(slot) } by {
+      slots_are_apart(section, done, slot)
+    }
+
     offset = section.offset(slot)
     if cells[offset] is some(earlier) { replaced.push(Replaced { offset, setting: earlier }) }
     cells[offset] = setting
