@@ -1,8 +1,12 @@
 // Reads Fortran namelist text, and says which assignment set each array element.
 
+part proofs/reading
+
 import ./src/cover { cover }
 import ./src/declarations { Declaration, Variables }
-import ./src/fill { Replaced, Run, SettingId, fill }
+import ./src/fill { Replaced, Run, SettingId, fill, is_filled, overruns, slots }
+import ./src/history { Applied, blames_overrun, is_readable, last_to_set, runs_past, slot_items }
+import ./src/items { Item }
 import ./src/parser { Statement, next_group, next_statement }
 import ./src/refusal { Position, Refusal }
 import ./src/scanner { Scanner }
@@ -50,10 +54,23 @@ pub type Reading {
   overwrites: List<Overwrite> = [],
   // The text's groups, in the order that they first appear.
   groups: Set<Text> = Set(),
+  // The statement behind each assignment.
+  history: ProofOnly<List<Applied>> = proof_only([]),
 }
   claim @cells.size == @variables.declarations.size
   claim every variable, cells in @cells {
     cells.size == element_count(@variables.declarations[variable].shape)
+  }
+  claim @assignments.size == @history.size
+  claim every at, applied in @history {
+    @assignments[at].variable == applied.variable
+      and @assignments[at].position == applied.statement.name.position
+  }
+  // Every statement was given the elements that its subscripts select, and stayed within them.
+  claim every applied in @history { applied.is_valid(@variables.declarations) }
+  // Each element has the value, position and assignment that the last statement to set it gave it.
+  claim every variable, cells in @cells {
+    are_final(cells, @settings, @history, @variables.declarations[variable], variable)
   }
 
 // Applies the text's assignments in order. If any part of it is refused, nothing is returned.
@@ -135,46 +152,114 @@ export fn Reading.compact(self) -> List<u8> {
 }
 
 fn Reading.apply(edit self, variable: Size, statement: Statement) fails Refusal {
+  require variable < @cells.size
+
+  spec declared = old @variables.declarations[variable]
+  claim identical(@variables, old @variables)
+  claim if succeeds {
+    identical(
+      @history,
+      old @history + [Applied { variable, statement, section: declared.section(statement) }],
+    )
+  }
+
+  claim if not declared.allows(statement.subscripts) {
+    fails refusal and declared.blames_subscript(statement, refusal)
+  }
+
+  claim if declared.section(statement) returns target and is_readable(declared, statement.items) {
+    fails == runs_past(statement.items, target.size)
+      and if fails refusal { blames_overrun(statement.items, target.size, refusal) }
+  }
+
   declaration = @variables.declarations[variable]
   section = declaration.section(statement)
   assignment = @assignments.size
-
-  var runs = List<Run>()
-  for item in statement.items {
-    if item.literal is some(literal) {
-      value = declaration.value(literal, item.position)
-      runs.push(Run { count: item.count, setting: @settings.size })
-      @settings.push(Setting { value, position: item.position, assignment })
-    } else {
-      runs.push(Run { count: item.count, setting: none })
-    }
-  }
+  runs = add_settings(edit @settings, statement.items, assignment, declaration)
+  proof runs_overrun_as_items_do(
+    runs, statement.items, @settings, assignment, declaration, section.size,
+  )
 
   replaced = fill(edit @cells[variable], section, runs) catch overrun {
     message = "too many values: this assignment to {declaration.name} has room for {section.size}"
     fail Refusal(:too_many_values, statement.items[overrun.run].position, message)
   }
 
+  spec applied = Applied { variable, statement, section }
+  proof runs_fill_as_items_do(runs, statement.items, @settings, assignment, declaration)
+  proof filling_applies(
+    (old @cells)[variable],
+    @cells[variable],
+    slots(runs),
+    @settings,
+    @history,
+    applied,
+    declaration,
+  )
+  prove every other, cells in @cells {
+    if other != variable {
+      are_final(cells, @settings, @history + [applied], @variables.declarations[other], other)
+    }
+  } by {
+    other_variables_stay(cells, @settings, @history, applied, @variables.declarations[other], other)
+  }
+
+  prove applied.is_valid(@variables.declarations)
+  @history = proof_only(@history + [applied])
+
   position = statement.name.position
   set_count = runs.sum(run => if run.setting is none { 0 } else { run.count })
   @assignments.push(Assignment { variable, position, set_count, kept_count: set_count })
-  @record_overwrites(assignment, replaced)
+  for overwrite in tally(replaced, @settings, assignment) {
+    @assignments[overwrite.earlier].kept_count -= overwrite.element_count
+    @overwrites.push(overwrite)
+  }
 }
 
-fn Reading.record_overwrites(edit self, later: Size, replaced: [Replaced]) {
+// Adds a setting for each value, and returns a run for each item.
+fn add_settings(
+  edit settings: List<Setting>,
+  items: [Item],
+  assignment: Size,
+  declaration: Declaration,
+) -> List<Run> fails Refusal {
+  claim old settings.size <= settings.size
+    and identical(settings[..old settings.size], old settings)
+  claim succeeds == is_readable(declaration, items)
+  claim if succeeds {
+    are_runs_of(result, items, settings, assignment, declaration)
+  }
+
+  var runs = List<Run>()
+  for at, item in items {
+    invariant old settings.size <= settings.size
+      and identical(settings[..old settings.size], old settings)
+    invariant are_runs_of(runs, items[..at], settings, assignment, declaration)
+
+    if item.literal is some(literal) {
+      value = declaration.value(literal, item.position)
+      runs.push(Run { count: item.count, setting: settings.size })
+      settings.push(Setting { value, position: item.position, assignment })
+    } else {
+      runs.push(Run { count: item.count, setting: none })
+    }
+  }
+
+  runs
+}
+
+// Adds up the replaced elements by the assignment that lost them.
+fn tally(replaced: [Replaced], settings: [Setting], later: Size) -> List<Overwrite> {
   var by_earlier = Map<Size, Overwrite>()
   for lost in replaced {
-    earlier = @settings[lost.setting].assignment
+    earlier = settings[lost.setting].assignment
     fresh = Overwrite { earlier, later, element_count: 0, first_offset: lost.offset }
     edit overwrite = by_earlier.get_or_insert(earlier, fresh)
     overwrite.element_count += 1
     overwrite.first_offset = min(overwrite.first_offset, lost.offset)
   }
 
-  for overwrite in by_earlier.values().sorted_by(each => each.earlier) {
-    @assignments[overwrite.earlier].kept_count -= overwrite.element_count
-    @overwrites.push(overwrite)
-  }
+  by_earlier.values().sorted_by(each => each.earlier)
 }
 
 fn Reading.write_variable(self, edit out: List<u8>, variable: Size) {

@@ -48,7 +48,7 @@ fn find_overrun(runs: [Run], room: Size) -> Size? {
 }
 
 // Every slot in `settings` that isn't empty has set its element, and nothing else has changed.
-spec fn is_filled(
+pub spec fn is_filled(
   before: [SettingId?],
   after: [SettingId?],
   section: Section,

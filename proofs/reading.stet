@@ -1,0 +1,166 @@
+// The terms and lemmas that tie a Reading's fields to its history.
+
+part of namelist
+
+// The setting is this item of this assignment, read as the variable's type.
+spec fn Setting.is_from(self, item: Item, assignment: Int, declaration: Declaration) -> Bool {
+  @assignment == assignment
+    and @position == item.position
+    and item.literal is some(literal)
+    and declaration.element_type.read(literal) returns value
+    and identical(@value, value)
+}
+
+// An element holds the value in its slot of the last statement to set it, or else nothing.
+spec fn is_final(
+  held: SettingId?,
+  settings: [Setting],
+  history: [Applied],
+  declaration: Declaration,
+  variable: Int,
+  offset: Int,
+) -> Bool {
+  last = last_to_set(history, variable, offset) else return held is none
+  held is some(id)
+    and id < settings.size
+    and any slot, item in slot_items(history[last].statement.items) {
+      history[last].section.element(slot) == offset
+        and settings[id].is_from(item, last, declaration)
+    }
+}
+
+spec fn are_final(
+  cells: [SettingId?],
+  settings: [Setting],
+  history: [Applied],
+  declaration: Declaration,
+  variable: Int,
+) -> Bool {
+  opaque
+  every offset, held in cells {
+    is_final(held, settings, history, declaration, variable, offset)
+  }
+}
+
+// Each slot has its item's setting, or is empty as its item is.
+spec fn stand_for(
+  ids: [SettingId?],
+  items: [Item],
+  settings: [Setting],
+  assignment: Int,
+  declaration: Declaration,
+) -> Bool {
+  ids.size == items.size and every slot, item in items {
+    match ids[slot] {
+      none => item.literal is none
+      some(id) => id < settings.size and settings[id].is_from(item, assignment, declaration)
+    }
+  }
+}
+
+spec fn are_runs_of(
+  runs: [Run],
+  items: [Item],
+  settings: [Setting],
+  assignment: Int,
+  declaration: Declaration,
+) -> Bool {
+  stand_for(runs.map(run => run.setting), items, settings, assignment, declaration)
+    and every at, run in runs { run.count == items[at].count }
+}
+
+proof fn runs_fill_as_items_do(
+  runs: [Run],
+  items: [Item],
+  settings: [Setting],
+  assignment: Int,
+  declaration: Declaration,
+) {
+  require are_runs_of(runs, items, settings, assignment, declaration)
+
+  claim stand_for(slots(runs), slot_items(items), settings, assignment, declaration)
+
+  if not runs.is_empty() {
+    runs_fill_as_items_do(
+      runs[..runs.size - 1],
+      items[..runs.size - 1],
+      settings,
+      assignment,
+      declaration,
+    )
+  }
+}
+
+proof fn runs_overrun_as_items_do(
+  runs: [Run],
+  items: [Item],
+  settings: [Setting],
+  assignment: Int,
+  declaration: Declaration,
+  room: Int,
+) {
+  require are_runs_of(runs, items, settings, assignment, declaration)
+
+  claim overruns(runs, room) == runs_past(items, room) by {
+    runs_fill_as_items_do(runs, items, settings, assignment, declaration)
+  }
+
+  claim every size in 0..=runs.size {
+    overruns(runs[..size], room) == runs_past(items[..size], room)
+  } by {
+    runs_fill_as_items_do(runs[..size], items[..size], settings, assignment, declaration)
+  }
+}
+
+proof fn new_settings_change_nothing(
+  cells: [SettingId?],
+  settings: [Setting],
+  more: [Setting],
+  history: [Applied],
+  declaration: Declaration,
+  variable: Int,
+) {
+  about are_final(cells, settings, history, declaration, variable),
+    are_final(cells, more, history, declaration, variable)
+
+  require are_final(cells, settings, history, declaration, variable)
+  require settings.size <= more.size and identical(more[..settings.size], settings)
+
+  claim are_final(cells, more, history, declaration, variable)
+}
+
+proof fn other_variables_stay(
+  cells: [SettingId?],
+  settings: [Setting],
+  history: [Applied],
+  applied: Applied,
+  declaration: Declaration,
+  variable: Int,
+) {
+  require are_final(cells, settings, history, declaration, variable), variable != applied.variable
+
+  claim are_final(cells, settings, history + [applied], declaration, variable)
+}
+
+proof fn filling_applies(
+  before: [SettingId?],
+  after: [SettingId?],
+  ids: [SettingId?],
+  settings: [Setting],
+  history: [Applied],
+  applied: Applied,
+  declaration: Declaration,
+) {
+  require are_final(before, settings, history, declaration, applied.variable)
+  require stand_for(ids, slot_items(applied.statement.items), settings, history.size, declaration)
+  require is_filled(before, after, applied.section, ids)
+
+  claim are_final(after, settings, history + [applied], declaration, applied.variable)
+
+  prove every offset, held in after {
+    is_final(held, settings, history + [applied], declaration, applied.variable, offset)
+  } by {
+    prove is_final(before[offset], settings, history, declaration, applied.variable, offset)
+    cases applied.sets(applied.variable, offset)
+  }
+}

@@ -1,0 +1,65 @@
+// SPEC.md's rules, in terms of the statements that a text has. Only claims use these.
+
+import ./declarations { Declaration }
+import ./items { Item }
+import ./parser { Statement }
+import ./refusal { Refusal }
+import ./section { Section }
+
+// A statement, with the variable that it names and the elements that its subscripts select.
+pub spec data Applied { variable: Size, statement: Statement, section: Section }
+
+// The item in each slot, with the repeat counts written out.
+pub spec fn slot_items(items: [Item]) -> [Item] {
+  last = items.last() else return []
+  slot_items(items[..items.size - 1]) + range_list(0, last.count).map(_ => last)
+}
+
+// An empty slot sets nothing.
+pub spec fn Applied.sets(self, variable: Int, offset: Int) -> Bool {
+  @variable == variable and any slot, item in slot_items(@statement.items) {
+    item.literal is not none and @section.element(slot) == offset
+  }
+}
+
+// Which statement an element has its value from, if any.
+pub spec fn last_to_set(history: [Applied], variable: Int, offset: Int) -> Int? {
+  claim if result is some(at) {
+    0 <= at < history.size and history[at].sets(variable, offset)
+  }
+
+  claim every later in (result else -1) + 1..history.size {
+    not history[later].sets(variable, offset)
+  }
+
+  last = history.last() else return none
+  if last.sets(variable, offset) { return history.size - 1 }
+  last_to_set(history[..history.size - 1], variable, offset)
+}
+
+pub spec fn runs_past(items: [Item], room: Int) -> Bool {
+  any slot, item in slot_items(items) { slot >= room and item.literal is not none }
+}
+
+pub spec fn is_readable(declaration: Declaration, items: [Item]) -> Bool {
+  every item in items {
+    if item.literal is some(literal) { declaration.element_type.read(literal) succeeds }
+  }
+}
+
+// The refusal is at the first value that doesn't fit.
+pub spec fn blames_overrun(items: [Item], room: Int, refusal: Refusal) -> Bool {
+  any at, item in items {
+    runs_past(items[..at + 1], room)
+      and not runs_past(items[..at], room)
+      and refusal.is_for(:too_many_values, item.position)
+  }
+}
+
+pub spec fn Applied.is_valid(self, declarations: [Declaration]) -> Bool {
+  opaque
+  declarations.get(@variable) is some(declaration)
+    and declaration.allows(@statement.subscripts)
+    and declaration.selects(@statement.subscripts, @section)
+    and not runs_past(@statement.items, @section.size)
+}
