@@ -1,10 +1,13 @@
 // Reads Fortran namelist text, and says which assignment set each array element.
 
-part proofs/reading
+part proofs/reading, proofs/overwrites
 
 import ./src/cover { cover }
 import ./src/declarations { Declaration, Variables }
-import ./src/fill { Replaced, Run, SettingId, fill, is_filled, overruns, slots }
+import ./src/fill {
+  Replaced, Run, SettingId, are_held_in, fill, is_filled, lists, lists_exactly, overruns, sets,
+  slots,
+}
 import ./src/history { Applied, blames_overrun, is_readable, last_to_set, runs_past, slot_items }
 import ./src/items { Item }
 import ./src/parser { Statement, next_group, next_statement }
@@ -72,6 +75,8 @@ pub type Reading {
   claim every variable, cells in @cells {
     are_final(cells, @settings, @history, @variables.declarations[variable], variable)
   }
+  // Each overwrite has the right count and first element, and none is missing or repeated.
+  claim are_overwrites_of(@overwrites, @history)
 
 // Applies the text's assignments in order. If any part of it is refused, nothing is returned.
 export fn parse(text: [u8], declarations: [Declaration]) -> Reading fails Refusal {
@@ -210,9 +215,20 @@ fn Reading.apply(edit self, variable: Size, statement: Statement) fails Refusal 
   position = statement.name.position
   set_count = runs.sum(run => if run.setting is none { 0 } else { run.count })
   @assignments.push(Assignment { variable, position, set_count, kept_count: set_count })
-  for overwrite in tally(replaced, @settings, assignment) {
+  overwrites = tally(replaced, @settings, assignment)
+  proof replaced_are_taken(
+    replaced,
+    (old @cells)[variable],
+    slots(runs),
+    @settings,
+    old @history,
+    applied,
+    declaration,
+  )
+  proof tally_reports_all(old @overwrites, overwrites, replaced, @settings, old @history, applied)
+  @overwrites.extend(overwrites)
+  for overwrite in overwrites {
     @assignments[overwrite.earlier].kept_count -= overwrite.element_count
-    @overwrites.push(overwrite)
   }
 }
 
@@ -250,8 +266,20 @@ fn add_settings(
 
 // Adds up the replaced elements by the assignment that lost them.
 fn tally(replaced: [Replaced], settings: [Setting], later: Size) -> List<Overwrite> {
+  claim is_tally(result, replaced, settings, later)
+
   var by_earlier = Map<Size, Overwrite>()
-  for lost in replaced {
+  for at, lost in replaced {
+    invariant every earlier, overwrite in by_earlier {
+      overwrite.earlier == earlier
+        and overwrite.later == later
+        and overwrite.adds_up(replaced[..at], settings)
+    }
+
+    invariant every done in replaced[..at] {
+      done.setting < settings.size and by_earlier.has(settings[done.setting].assignment)
+    }
+
     earlier = settings[lost.setting].assignment
     fresh = Overwrite { earlier, later, element_count: 0, first_offset: lost.offset }
     edit overwrite = by_earlier.get_or_insert(earlier, fresh)

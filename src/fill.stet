@@ -90,7 +90,7 @@ pub spec fn lists(replaced: [Replaced], offset: Int) -> Bool {
 }
 
 // The list has just the elements that had a value and were given another, once each.
-spec fn lists_exactly(
+pub spec fn lists_exactly(
   replaced: [Replaced],
   before: [SettingId?],
   section: Section,

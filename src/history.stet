@@ -5,6 +5,7 @@ import ./items { Item }
 import ./parser { Statement }
 import ./refusal { Refusal }
 import ./section { Section }
+import ./shape { element_count }
 
 // A statement, with the variable that it names and the elements that its subscripts select.
 pub spec data Applied { variable: Size, statement: Statement, section: Section }
@@ -35,6 +36,18 @@ pub spec fn last_to_set(history: [Applied], variable: Int, offset: Int) -> Int? 
   last = history.last() else return none
   if last.sets(variable, offset) { return history.size - 1 }
   last_to_set(history[..history.size - 1], variable, offset)
+}
+
+// Whether it sets an element that the statements before it had left to one of them.
+pub spec fn Applied.takes(self, before: [Applied], earlier: Int, offset: Int) -> Bool {
+  @sets(@variable, offset) and last_to_set(before, @variable, offset) == earlier
+}
+
+// The offsets of all its variable's elements.
+pub spec fn Applied.offsets(self) -> [Int] { range_list(0, element_count(@section.shape)) }
+
+pub spec fn Applied.taken_count(self, before: [Applied], earlier: Int) -> Int {
+  @offsets().count(offset => @takes(before, earlier, offset))
 }
 
 pub spec fn runs_past(items: [Item], room: Int) -> Bool {
