@@ -1,6 +1,6 @@
 // Reads Fortran namelist text, and says which assignment set each array element.
 
-part proofs/reading, proofs/overwrites
+part proofs/reading, proofs/overwrites, proofs/counts
 
 import ./src/cover { cover }
 import ./src/declarations { Declaration, Variables }
@@ -13,7 +13,7 @@ import ./src/items { Item }
 import ./src/parser { Statement, next_group, next_statement }
 import ./src/refusal { Position, Refusal }
 import ./src/scanner { Scanner }
-import ./src/section { count_slots, slice_offset }
+import ./src/section { Section, count_slots, slice_offset, slot_is_inside, slots_are_apart }
 import ./src/shape { array_order, element_at, element_count, indexes_of, is_element, offset_of }
 import ./src/value { Value }
 import ./src/writer { Repeat, add_value, write_assignment }
@@ -77,6 +77,8 @@ pub type Reading {
   }
   // Each overwrite has the right count and first element, and none is missing or repeated.
   claim are_overwrites_of(@overwrites, @history)
+  // Each assignment counts the elements that it set, and those that it was the last to set.
+  claim are_counts_of(@assignments, @history)
 
 // Applies the text's assignments in order. If any part of it is refused, nothing is returned.
 export fn parse(text: [u8], declarations: [Declaration]) -> Reading fails Refusal {
@@ -190,46 +192,44 @@ fn Reading.apply(edit self, variable: Size, statement: Statement) fails Refusal 
     fail Refusal(:too_many_values, statement.items[overrun.run].position, message)
   }
 
-  spec applied = Applied { variable, statement, section }
-  proof runs_fill_as_items_do(runs, statement.items, @settings, assignment, declaration)
-  proof filling_applies(
-    (old @cells)[variable],
-    @cells[variable],
-    slots(runs),
-    @settings,
-    @history,
-    applied,
-    declaration,
-  )
-  prove every other, cells in @cells {
-    if other != variable {
-      are_final(cells, @settings, @history + [applied], @variables.declarations[other], other)
-    }
-  } by {
-    other_variables_stay(cells, @settings, @history, applied, @variables.declarations[other], other)
-  }
-
-  prove applied.is_valid(@variables.declarations)
-  @history = proof_only(@history + [applied])
+  overwrites = tally(replaced, @settings, assignment)
+  deduct(edit @assignments, overwrites)
+  @overwrites.extend(overwrites)
 
   position = statement.name.position
-  set_count = runs.sum(run => if run.setting is none { 0 } else { run.count })
+  set_count = runs.sum(run => run.value_count())
   @assignments.push(Assignment { variable, position, set_count, kept_count: set_count })
-  overwrites = tally(replaced, @settings, assignment)
-  proof replaced_are_taken(
-    replaced,
-    (old @cells)[variable],
-    slots(runs),
-    @settings,
-    old @history,
-    applied,
-    declaration,
-  )
-  proof tally_reports_all(old @overwrites, overwrites, replaced, @settings, old @history, applied)
-  @overwrites.extend(overwrites)
-  for overwrite in overwrites {
-    @assignments[overwrite.earlier].kept_count -= overwrite.element_count
+
+  spec before = old @history
+  spec applied = Applied { variable, statement, section }
+  @history = proof_only(before + [applied])
+
+  // The rest shows that the Reading's claims hold for this longer history.
+  spec was = (old @cells)[variable]
+  prove applied.is_valid(@variables.declarations)
+  proof runs_fill_as_items_do(runs, statement.items, @settings, assignment, declaration)
+  proof filling_applies(was, @cells[variable], slots(runs), @settings, before, applied, declaration)
+  prove every other, cells in @cells {
+    if other != variable {
+      are_final(cells, @settings, @history, @variables.declarations[other], other)
+    }
+  } by {
+    other_variables_stay(cells, @settings, before, applied, @variables.declarations[other], other)
   }
+
+  proof replaced_are_taken(replaced, was, slots(runs), @settings, before, applied, declaration)
+  proof tally_reports_all(old @overwrites, overwrites, replaced, @settings, before, applied)
+  proof tally_has_what_is_taken(overwrites, replaced, @settings, before, applied)
+  proof runs_count_elements(runs, @settings, applied, assignment, declaration)
+  proof deducting_keeps_counts(
+    old @assignments,
+    @assignments[..assignment],
+    @assignments[assignment],
+    overwrites,
+    before,
+    applied,
+    @variables.declarations,
+  )
 }
 
 // Adds a setting for each value, and returns a run for each item.
@@ -288,6 +288,16 @@ fn tally(replaced: [Replaced], settings: [Setting], later: Size) -> List<Overwri
   }
 
   by_earlier.values().sorted_by(each => each.earlier)
+}
+
+fn deduct(edit assignments: [Assignment], overwrites: [Overwrite]) {
+  claim are_deducted(old assignments, assignments, overwrites)
+
+  for at, overwrite in overwrites {
+    invariant are_deducted(old assignments, assignments, overwrites[..at])
+
+    assignments[overwrite.earlier].kept_count -= overwrite.element_count
+  }
 }
 
 fn Reading.write_variable(self, edit out: List<u8>, variable: Size) {

@@ -9,6 +9,10 @@ pub type SettingId = Size
 // `count` slots in a row that all get one setting, or that are all empty.
 pub data Run { count: Int, setting: SettingId? } where count >= 1
 
+pub fn Run.value_count(self) -> Int {
+  if @setting is none { 0 } else { @count }
+}
+
 // The index of the first run that has a value past the end of its section.
 pub data Overrun { run: Size }
 

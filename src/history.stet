@@ -46,6 +46,13 @@ pub spec fn Applied.takes(self, before: [Applied], earlier: Int, offset: Int) ->
 // The offsets of all its variable's elements.
 pub spec fn Applied.offsets(self) -> [Int] { range_list(0, element_count(@section.shape)) }
 
+pub spec fn Applied.set_count(self) -> Int { @offsets().count(offset => @sets(@variable, offset)) }
+
+// `at` is its own place in the history.
+pub spec fn Applied.kept_count(self, history: [Applied], at: Int) -> Int {
+  @offsets().count(offset => last_to_set(history, @variable, offset) == at)
+}
+
 pub spec fn Applied.taken_count(self, before: [Applied], earlier: Int) -> Int {
   @offsets().count(offset => @takes(before, earlier, offset))
 }
