@@ -8,7 +8,9 @@ import ./src/fill {
   Replaced, Run, SettingId, are_held_in, fill, is_filled, lists, lists_exactly, overruns, sets,
   slots,
 }
-import ./src/history { Applied, blames_overrun, is_readable, last_to_set, runs_past, slot_items }
+import ./src/history {
+  Applied, blames_overrun, blames_value, is_readable, last_to_set, runs_past, slot_items,
+}
 import ./src/items { Item }
 import ./src/parser { Statement, next_group, next_statement }
 import ./src/refusal { Position, Refusal }
@@ -82,14 +84,37 @@ pub type Reading {
 
 // Applies the text's assignments in order. If any part of it is refused, nothing is returned.
 export fn parse(text: [u8], declarations: [Declaration]) -> Reading fails Refusal {
+  // The history that a Reading's claims are about is every statement that the parser found.
+  claim if succeeds {
+    result.variables.declarations == declarations
+      and result.history.map(applied => applied.statement) == statements_parsed()
+      and last next_group returned none
+  }
+
+  // Each goes to the variable that it names, in the group that it's in.
+  claim before Reading.apply(_, variable, statement) {
+    last next_group returned some(group)
+      and variable < declarations.size
+      and declarations[variable].is_named(group.text, statement.name.text)
+  }
+
+  // A statement's refusal reaches the caller.
+  claim every Reading.apply failed refusal { fails given and given == refusal }
+
   variables = Variables(declarations)
   cells =
     declarations.map(declaration => List<SettingId?>.filled(declaration.element_count(), none))
   var reading = Reading { variables, cells }, scanner = Scanner(text)
   while next_group(edit scanner) is some(group) {
+    invariant reading.variables.declarations == declarations
+    invariant reading.history.map(applied => applied.statement) == statements_parsed()
+
     reading.variables.check_group(group)
     _ = reading.groups.add(group.text)
     while next_statement(edit scanner, group) is some(statement) {
+      invariant reading.variables.declarations == declarations
+      invariant reading.history.map(applied => applied.statement) == statements_parsed()
+
       reading.apply(reading.variables.find(group, statement.name), statement)
     }
   }
@@ -101,6 +126,10 @@ export fn parse(text: [u8], declarations: [Declaration]) -> Reading fails Refusa
 // never set it. The first index changes fastest. `variable` is an index in the declarations.
 export fn Reading.elements(self, variable: Size) -> [SettingId?] {
   require variable < @cells.size
+
+  spec declaration = @variables.declarations[variable]
+  claim result.size == element_count(declaration.shape)
+  claim are_final(result, @settings(), @history, declaration, variable)
 
   @cells[variable]
 }
@@ -138,10 +167,18 @@ export fn Reading.element_name(self, variable: Size, offset: Size) -> Text {
 }
 
 // Every assignment, in the text's order.
-export fn Reading.assignments(self) -> [Assignment] { @assignments }
+export fn Reading.assignments(self) -> [Assignment] {
+  claim result == @assignments and are_counts_of(result, @history)
+
+  @assignments
+}
 
 // One item for each pair of assignments, ordered by `later` and then by `earlier`.
-export fn Reading.overwrites(self) -> [Overwrite] { @overwrites }
+export fn Reading.overwrites(self) -> [Overwrite] {
+  claim are_overwrites_of(result, @history)
+
+  @overwrites
+}
 
 // Writes a namelist that gives the same final values. It sets each element at most once, beside a
 // comment that says where the assignment that set it is in the original text.
@@ -172,6 +209,10 @@ fn Reading.apply(edit self, variable: Size, statement: Statement) fails Refusal 
 
   claim if not declared.allows(statement.subscripts) {
     fails refusal and declared.blames_subscript(statement, refusal)
+  }
+
+  claim if declared.allows(statement.subscripts) and not is_readable(declared, statement.items) {
+    fails refusal and blames_value(declared, statement.items, refusal)
   }
 
   claim if declared.section(statement) returns target and is_readable(declared, statement.items) {
@@ -242,6 +283,7 @@ fn add_settings(
   claim old settings.size <= settings.size
     and identical(settings[..old settings.size], old settings)
   claim succeeds == is_readable(declaration, items)
+  claim if fails refusal { blames_value(declaration, items, refusal) }
   claim if succeeds {
     are_runs_of(result, items, settings, assignment, declaration)
   }

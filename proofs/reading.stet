@@ -2,6 +2,14 @@
 
 part of namelist
 
+spec fn statements_parsed() -> [Statement] {
+  next_statement.calls.flat_map(call => if call.result is some(some(statement)) {
+    [statement]
+  } else {
+    []
+  })
+}
+
 // The setting is this item of this assignment, read as the variable's type.
 spec fn Setting.is_from(self, item: Item, assignment: Int, declaration: Declaration) -> Bool {
   @assignment == assignment

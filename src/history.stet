@@ -67,7 +67,17 @@ pub spec fn is_readable(declaration: Declaration, items: [Item]) -> Bool {
   }
 }
 
-// The refusal is at the first value that doesn't fit.
+// The refusal is at the first value that the variable's type can't hold.
+pub spec fn blames_value(declaration: Declaration, items: [Item], refusal: Refusal) -> Bool {
+  any at, item in items {
+    is_readable(declaration, items[..at])
+      and not is_readable(declaration, items[..at + 1])
+      and (refusal.is_for(:wrong_type, item.position)
+        or refusal.is_for(:out_of_range, item.position))
+  }
+}
+
+// The refusal is at the first value that there's no room for.
 pub spec fn blames_overrun(items: [Item], room: Int, refusal: Refusal) -> Bool {
   any at, item in items {
     runs_past(items[..at + 1], room)
