@@ -1,8 +1,8 @@
 // Reads Fortran namelist text, and says which assignment set each array element.
 
-part proofs/reading, proofs/overwrites, proofs/counts
+part proofs/reading, proofs/overwrites, proofs/counts, proofs/compact
 
-import ./src/cover { cover }
+import ./src/cover { can_cover, cover }
 import ./src/declarations { Declaration, Variables }
 import ./src/fill {
   Replaced, Run, SettingId, are_held_in, fill, is_filled, lists, lists_exactly, overruns, sets,
@@ -345,13 +345,7 @@ fn deduct(edit assignments: [Assignment], overwrites: [Overwrite]) {
 fn Reading.write_variable(self, edit out: List<u8>, variable: Size) {
   declaration = @variables.declarations[variable]
   cells = @cells[variable]
-  var kept = Map<Size, List<Size>>()
-  for offset, held in cells {
-    if held is some(id) {
-      kept.get_or_insert(@settings[id].assignment, []).push(offset)
-    }
-  }
-
+  kept = by_assignment(cells, @settings)
   for assignment in kept.keys().sorted() {
     for axes in cover(declaration.shape, kept[assignment]) {
       var repeats = List<Repeat>()
@@ -364,4 +358,18 @@ fn Reading.write_variable(self, edit out: List<u8>, variable: Size) {
       write_assignment(edit out, declaration, axes, repeats, @assignments[assignment].position)
     }
   }
+}
+
+// The offsets of the elements that each assignment kept.
+fn by_assignment(cells: [SettingId?], settings: [Setting]) -> Map<Size, List<Size>> {
+  claim are_grouped(result, cells, settings)
+
+  var kept = Map<Size, List<Size>>()
+  for offset, held in cells {
+    invariant are_grouped(kept, cells[..offset], settings)
+
+    if held is some(id) { kept.get_or_insert(settings[id].assignment, []).push(offset) }
+  }
+
+  kept
 }

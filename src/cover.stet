@@ -1,31 +1,110 @@
 // Splits a set of an array's elements into a few slices. It's a heuristic that takes about linear
 // time, so there may be a way to use fewer.
 
-import ./section { Steps }
-import ./shape { Bounds, count_elements }
+part proofs/cover_indexes, proofs/cover_planes
+
+import ./section { Steps, slice_has }
+import ./shape { Bounds, count_elements, element_at, element_count }
+
+// For each slice of a plane, the last indexes of the planes that have it.
+type Stacks = Map<List<Steps>, List<Int>>
 
 // Returns slices that between them have each of the offsets once, and no other element. The offsets
 // are in rising order.
 pub fn cover(shape: [Bounds], offsets: [Size]) -> List<List<Steps>> {
+  proved require can_cover(shape, offsets)
+
+  claim is_cover(result, shape, offsets)
+
   if offsets.is_empty() { return [] }
   outer = shape.last() else return [[]]
   inner = shape[..shape.size - 1]
-  if inner.is_empty() {
-    indexes = offsets.map(offset => outer.lower + offset % outer.extent())
-    return cover_indexes(indexes).map(steps => List.filled(1, steps))
-  }
+  if inner.is_empty() { return cover_row(outer, offsets) }
 
   // Each plane is covered alone, and then the planes that have a slice in common share it.
   plane_size = count_elements(inner) else panic("a plane is no larger than its array")
-  var planes_with = Map<List<Steps>, List<Int>>()
-  for plane in offsets.chunks_by(offset => offset / plane_size) {
+  proof last_index_is_slowest(shape, 0)
+  planes = offsets.chunks_by(offset => offset / plane_size)
+  proof chunks_are_planes(shape, offsets, plane_size)
+  prove are_planes(planes, shape, offsets)
+  proof no_plane_is_left(planes, shape, offsets)
+
+  var planes_with = Stacks()
+  for at, plane in planes {
+    invariant rise_below(planes_with, end_of_planes(planes, shape, at))
+    invariant covers_below(planes_with, shape, offsets, end_of_planes(planes, shape, at))
+
     index = outer.lower + (plane[0] / plane_size) % outer.extent()
-    for slice in cover(inner, plane) { planes_with.get_or_insert(slice, []).push(index) }
+    prove index == plane_index(shape, plane[0])
+    slices = cover(inner, plane)
+    proof slices_differ(slices, inner, plane)
+    proof one_more_plane(planes, shape, offsets, at, [])
+    add_plane(edit planes_with, slices, index)
+    prove every point: Point {
+      stacks_with(planes_with.entry_list(), point.indexes) == Int(
+        has_element(shape, offsets, point.indexes)
+          and point.indexes.last() is some(last)
+          and last <= index
+      )
+    } by {
+      one_more_plane(planes, shape, offsets, at, point.indexes)
+    }
   }
+
+  stack(planes_with)
+}
+
+fn cover_row(bounds: Bounds, offsets: [Size]) -> List<List<Steps>> {
+  proved require can_cover([bounds], offsets)
+
+  claim is_cover(result, [bounds], offsets)
+
+  prove element_count([bounds]) == bounds.extent()
+  indexes = offsets.map(offset => bounds.lower + offset % bounds.extent())
+  pieces = cover_indexes(indexes)
+  slices = pieces.map(steps => List.filled(1, steps))
+  proof one_dimension_is_covered([bounds], offsets, indexes, pieces, slices)
+  slices
+}
+
+fn add_plane(edit planes_with: Stacks, slices: [List<Steps>], index: Int) {
+  proved require rise_below(planes_with, index)
+  proved require every at, slice in slices { not slices[..at].has(slice) }
+
+  claim rise_below(planes_with, index + 1)
+  claim adds_plane(old planes_with, planes_with, slices, index)
+
+  for at, slice in slices {
+    invariant rise_below(planes_with, index + 1)
+    invariant every key, indexes in planes_with {
+      slices[..at].has(key) or every other in indexes { other < index }
+    }
+
+    invariant adds_plane(old planes_with, planes_with, slices[..at], index)
+
+    planes_with.get_or_insert(slice, []).push(index)
+  }
+}
+
+// Gives each slice a last dimension, which goes through the planes that have it.
+fn stack(planes_with: Stacks) -> List<List<Steps>> {
+  proved require every _, indexes in planes_with { is_rising(indexes) }
+
+  claim are_stacks(result, planes_with.entry_list())
 
   var slices = List<List<Steps>>()
   for slice, indexes in planes_with {
-    for steps in cover_indexes(indexes) { slices.push(slice + [steps]) }
+    invariant are_stacks(slices, planes_with.entry_list()[..planes_with.size - _rest.size()])
+
+    pieces = cover_indexes(indexes)
+    stacked = pieces.map(steps => slice + [steps])
+    proof one_more_stack(
+      slices,
+      planes_with.entry_list()[..planes_with.size - _rest.size() + 1],
+      pieces,
+      stacked,
+    )
+    slices.append(stacked)
   }
 
   slices
@@ -34,29 +113,88 @@ pub fn cover(shape: [Bounds], offsets: [Size]) -> List<List<Steps>> {
 // Covers rising indexes in one dimension. A later stride cuts an assignment into many blocks of one
 // length, as in 2, 3, 5, 6, 8, 9, and it's shorter to go across those, with 2:8:3 and 3:9:3.
 fn cover_indexes(indexes: [Int]) -> List<Steps> {
+  proved require is_rising(indexes)
+
+  claim splits(result, indexes)
+
+  starts_by_length = block_starts(indexes)
   var pieces = List<Steps>()
-  for length, starts in block_starts(indexes) {
-    for blocks in evenly_spaced(starts) {
-      if blocks.count > length {
-        for shift in 0..length { pieces.push(Steps { ..blocks, first: blocks.first + shift }) }
-      } else {
-        for block in 0..blocks.count {
-          pieces.push(Steps { first: blocks.at(block), stride: 1, count: length })
-        }
-      }
+  spec var done = 0
+  for length, starts in starts_by_length {
+    invariant done == starts_by_length.size - _rest.size()
+    invariant every n: Number {
+      times_in(pieces, n.value) == in_all_blocks(starts_by_length.entry_list()[..done], n.value)
     }
+
+    add_blocks(edit pieces, starts, length)
+    spec done += 1
   }
 
   pieces
 }
 
+fn add_blocks(edit pieces: List<Steps>, starts: [Int], length: Int) {
+  claim every n: Number {
+    times_in(pieces, n.value) == times_in(old pieces, n.value) + in_blocks(starts, length, n.value)
+  }
+
+  sets = evenly_spaced(starts)
+  for at, blocks in sets {
+    invariant every n: Number {
+      times_in(pieces, n.value)
+        == times_in(old pieces, n.value) + in_spaced_blocks(sets[..at], length, n.value)
+    }
+
+    add_spaced_blocks(edit pieces, blocks, length)
+  }
+
+  prove every n: Number {
+    in_spaced_blocks(sets, length, n.value) == in_blocks(starts, length, n.value)
+  } by {
+    spacing_keeps_blocks(sets, starts, length, n.value)
+  }
+}
+
+fn add_spaced_blocks(edit pieces: List<Steps>, blocks: Steps, length: Int) {
+  claim adds_grid(old pieces, pieces, blocks, blocks.count, length)
+
+  if blocks.count > length {
+    for shift in 0..length {
+      invariant adds_grid(old pieces, pieces, blocks, blocks.count, shift)
+
+      across = Steps { ..blocks, first: blocks.first + shift }
+      prove every block in 0..blocks.count { across.index(block) == blocks.index(block) + shift }
+      pieces.push(across)
+    }
+  } else {
+    for block in 0..blocks.count {
+      invariant adds_grid(old pieces, pieces, blocks, block, length)
+
+      along = Steps { first: blocks.at(block), stride: 1, count: length }
+      proof block_adds_to_grid(old pieces, pieces, along, blocks, block)
+      pieces.push(along)
+    }
+  }
+}
+
 // Returns where the blocks of consecutive indexes start, for each length of block.
 fn block_starts(indexes: [Int]) -> Map<Int, List<Int>> {
+  proved require is_rising(indexes)
+
+  claim are_blocks_of(result, indexes)
+
   var starts = Map<Int, List<Int>>(), length = 0
   for at, index in indexes {
+    invariant 0 <= length <= at and (length == 0 or at < indexes.size)
+    invariant every open in at - length..at { indexes[open] == indexes[at] - (at - open) }
+    invariant are_blocks_of(starts, indexes[..at - length])
+
     length += 1
     if indexes.get(at + 1) == index + 1 { continue }
-    starts.get_or_insert(length, []).push(index - length + 1)
+
+    start = index - length + 1
+    proof block_ends(starts, indexes[..at + 1], length)
+    starts.get_or_insert(length, []).push(start)
     length = 0
   }
 
@@ -70,21 +208,57 @@ const strides_to_try = 16
 // Splits rising numbers into evenly spaced sets, always taking the longest from the lowest one
 // left.
 fn evenly_spaced(numbers: [Int]) -> List<Steps> {
+  claim splits(result, numbers)
+
   var left = Set.of(numbers), sets = List<Steps>()
   for at, first in numbers {
-    if not left.has(first) { continue }
-
-    var longest = Steps { first, stride: 1, count: 1 }
-    for second in numbers[at + 1..].first_items(strides_to_try) {
-      stride = second - first
-      var count = 1
-      while left.has(first + count * stride) { count += 1 }
-      if count > longest.count { longest = Steps { first, stride, count } }
+    invariant every done in numbers[..at] { not left.has(done) }
+    invariant every n: Number {
+      times_in(sets, n.value) + Int(is_left(left, n.value)) == Int(is_in(numbers, n.value))
     }
 
-    for step in 0..longest.count { _ = left.swap_remove(longest.at(step)) }
+    if not left.has(first) { continue }
+
+    longest = longest_from(first, numbers[at + 1..].first_items(strides_to_try), left)
+    prove longest.index(0) == first
+    remove_all(edit left, longest)
     sets.push(longest)
   }
 
   sets
+}
+
+fn longest_from(first: Int, seconds: [Int], left: Set<Int>) -> Steps {
+  proved require left.has(first)
+
+  claim result.first == first and are_left(left, result)
+
+  var longest = Steps { first, stride: 1, count: 1 }
+  for second in seconds {
+    invariant longest.first == first and are_left(left, longest)
+
+    stride = second - first
+    var count = 1
+    while left.has(first + count * stride) {
+      invariant every step in 0..count { is_left(left, first + step * stride) }
+
+      count += 1
+    }
+
+    if count > longest.count { longest = Steps { first, stride, count } }
+  }
+
+  longest
+}
+
+fn remove_all(edit left: Set<Int>, steps: Steps) {
+  claim every n: Int { left.has(n) == ((old left).has(n) and not steps.has(n)) }
+
+  for step in 0..steps.count {
+    invariant every done in 0..step { not is_left(left, steps.index(done)) }
+    invariant every n in left { (old left).has(n) }
+    invariant every n in old left { left.has(n) or steps.has(n) }
+
+    _ = left.swap_remove(steps.at(step))
+  }
 }

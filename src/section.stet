@@ -16,6 +16,10 @@ pub fn Steps.at(self, step: Int) -> Int { @first + step * @stride }
 // The same for claims, in exact arithmetic.
 pub spec fn Steps.index(self, step: Int) -> Int { @first + step * @stride }
 
+pub spec fn Steps.has(self, index: Int) -> Bool {
+  any step in 0..@count { @index(step) == index }
+}
+
 spec fn Steps.fit(self, bounds: Bounds) -> Bool {
   bounds.lower <= @first <= bounds.upper and bounds.lower <= @index(@count - 1) <= bounds.upper
 }
@@ -161,6 +165,10 @@ pub fn Section.offset(self, slot: Size) -> Size {
 
 pub spec fn all_fit(shape: [Bounds], axes: [Steps]) -> Bool {
   axes.size == shape.size and every at in 0..axes.size { axes[at].fit(shape[at]) }
+}
+
+pub spec fn slice_has(axes: [Steps], indexes: [Int]) -> Bool {
+  indexes.size == axes.size and every at, axis in axes { axis.has(indexes[at]) }
 }
 
 pub spec fn slot_count(axes: [Steps]) -> Int {
