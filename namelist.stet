@@ -2,7 +2,7 @@
 
 part proofs/reading, proofs/overwrites, proofs/counts, proofs/compact
 
-import ./src/cover { can_cover, cover }
+import ./src/cover { cover, fill_exactly }
 import ./src/declarations { Declaration, Variables }
 import ./src/fill {
   Replaced, Run, SettingId, are_held_in, fill, is_filled, lists, lists_exactly, overruns, sets,
@@ -15,10 +15,15 @@ import ./src/items { Item }
 import ./src/parser { Statement, next_group, next_statement }
 import ./src/refusal { Position, Refusal }
 import ./src/scanner { Scanner }
-import ./src/section { Section, count_slots, slice_offset, slot_is_inside, slots_are_apart }
-import ./src/shape { array_order, element_at, element_count, indexes_of, is_element, offset_of }
+import ./src/section {
+  Section, Steps, all_fit, count_slots, fills, slice_offset, slot_count, slot_indexes,
+  slot_is_inside, slots_are_apart,
+}
+import ./src/shape {
+  Bounds, array_order, element_at, element_count, indexes_of, is_element, offset_of,
+}
 import ./src/value { Value }
-import ./src/writer { Repeat, add_value, write_assignment }
+import ./src/writer { Repeat, add_value, slot_values, write_assignment }
 
 // A value in the text. One that has a repeat count is the setting of several elements.
 pub data Setting {
@@ -342,22 +347,85 @@ fn deduct(edit assignments: [Assignment], overwrites: [Overwrite]) {
   }
 }
 
+// A slice of the compact text, and the assignment that set its elements.
+data Piece { assignment: Size, axes: List<Steps> }
+
 fn Reading.write_variable(self, edit out: List<u8>, variable: Size) {
+  require variable < @cells.size
+
+  spec declared = @variables.declarations[variable]
+  spec planned = pieces(declared.shape, @cells[variable], @settings)
+
+  // Each piece is written once, with its elements' values and its assignment's position.
+  claim write_assignment.calls.size == planned.size
+  claim before write_assignment(_, declaration, axes, repeats, origin) {
+    planned.get(write_assignment.calls.size) is some(piece)
+      and declaration == declared
+      and axes == piece.axes
+      and @assignments.get(piece.assignment)?.position == origin
+      and are_values_of(slot_values(repeats), declared.shape, axes, @cells[variable], @settings)
+      and slot_values(repeats).size == slot_count(axes)
+  }
+
   declaration = @variables.declarations[variable]
   cells = @cells[variable]
-  kept = by_assignment(cells, @settings)
-  for assignment in kept.keys().sorted() {
-    for axes in cover(declaration.shape, kept[assignment]) {
-      var repeats = List<Repeat>()
-      for slot in 0..count_slots(axes) {
-        offset = slice_offset(declaration.shape, axes, slot)
-        id = cells[offset] else panic("a cover has only elements that are set")
-        add_value(edit repeats, @settings[id].value)
-      }
+  for at, piece in pieces(declaration.shape, cells, @settings) {
+    invariant write_assignment.calls.size == at
 
-      write_assignment(edit out, declaration, axes, repeats, @assignments[assignment].position)
-    }
+    repeats = values_in(declaration.shape, piece.axes, cells, @settings)
+    origin = @assignments[piece.assignment].position
+    write_assignment(edit out, declaration, piece.axes, repeats, origin)
   }
+}
+
+// Splits an array's set elements into slices, in the order of their assignments.
+fn pieces(shape: [Bounds], cells: [SettingId?], settings: [Setting]) -> List<Piece> {
+  proved require cells.size == element_count(shape)
+
+  // Each element that's set is in one piece, which names its assignment. No other is in any.
+  claim every piece in result { piece.is_owned(shape, cells, settings) }
+  claim every offset, held in cells { pieces_with(result, shape, offset) == Int(held is not none) }
+
+  kept = by_assignment(cells, settings)
+  assignments = kept.keys().sorted()
+  var found = List<Piece>()
+  for at, assignment in assignments {
+    invariant every piece in found { piece.is_owned(shape, cells, settings) }
+    invariant every offset in 0..cells.size {
+      pieces_with(found, shape, offset)
+        == Int(owner(cells, settings, offset) is some(its) and assignments[..at].has(its))
+    }
+
+    slices = cover(shape, kept[assignment])
+    added = slices.map(axes => Piece { assignment, axes })
+    proof cover_gives_pieces(added, slices, shape, cells, settings, kept, assignment)
+    prove not assignments[..at].has(assignment)
+    found.append(added)
+  }
+
+  found
+}
+
+fn values_in(
+  shape: [Bounds],
+  axes: [Steps],
+  cells: [SettingId?],
+  settings: [Setting],
+) -> List<Repeat> {
+  claim slot_values(result).size == slot_count(axes)
+  claim are_values_of(slot_values(result), shape, axes, cells, settings)
+
+  var repeats = List<Repeat>()
+  for slot in 0..count_slots(axes) {
+    invariant slot_values(repeats).size == slot
+    invariant are_values_of(slot_values(repeats), shape, axes, cells, settings)
+
+    offset = slice_offset(shape, axes, slot)
+    id = cells[offset] else panic("a cover has only elements that are set")
+    add_value(edit repeats, settings[id].value)
+  }
+
+  repeats
 }
 
 // The offsets of the elements that each assignment kept.

@@ -1,17 +1,36 @@
 // Splits a set of an array's elements into a few slices. It's a heuristic that takes about linear
 // time, so there may be a way to use fewer.
 
-part proofs/cover_indexes, proofs/cover_planes
+part proofs/cover_indexes, proofs/cover_planes, proofs/cover_slots
 
-import ./section { Steps, slice_has }
-import ./shape { Bounds, count_elements, element_at, element_count }
+import ./section { Steps, all_fit, fills, slice_has, slot_count, slot_indexes, step_is_inside }
+import ./shape {
+  Bounds, array_order, count_elements, element_at, element_count, is_element,
+  offset_names_its_element,
+}
 
 // For each slice of a plane, the last indexes of the planes that have it.
 type Stacks = Map<List<Steps>, List<Int>>
 
-// Returns slices that between them have each of the offsets once, and no other element. The offsets
-// are in rising order.
+pub spec fn fill_exactly(slices: [List<Steps>], shape: [Bounds], offsets: [Size]) -> Bool {
+  (every axes in slices { all_fit(shape, axes) }) and every offset in 0..element_count(shape) {
+    slices.count(axes => fills(shape, axes, offset)) == Int(any each in offsets { each == offset })
+  }
+}
+
+// Returns slices that between them have each of the offsets once, and no other element.
 pub fn cover(shape: [Bounds], offsets: [Size]) -> List<List<Steps>> {
+  proved require every at, offset in offsets {
+    offset < element_count(shape) and every before in 0..at { offsets[before] < offset }
+  }
+
+  claim fill_exactly(result, shape, offsets) by { cover_fills_exactly(result, shape, offsets) }
+
+  cover_planes(shape, offsets)
+}
+
+// The same, but the array may be one plane of the array that the offsets are in.
+fn cover_planes(shape: [Bounds], offsets: [Size]) -> List<List<Steps>> {
   proved require can_cover(shape, offsets)
 
   claim is_cover(result, shape, offsets)
@@ -36,7 +55,7 @@ pub fn cover(shape: [Bounds], offsets: [Size]) -> List<List<Steps>> {
 
     index = outer.lower + (plane[0] / plane_size) % outer.extent()
     prove index == plane_index(shape, plane[0])
-    slices = cover(inner, plane)
+    slices = cover_planes(inner, plane)
     proof slices_differ(slices, inner, plane)
     proof one_more_plane(planes, shape, offsets, at, [])
     add_plane(edit planes_with, slices, index)

@@ -185,6 +185,11 @@ pub spec fn slot_indexes(axes: [Steps], slot: Int) -> [Int] {
   [axes[0].index(slot % axes[0].count)] + slot_indexes(axes[1..], slot / axes[0].count)
 }
 
+// Whether an element is in one of a slice's slots.
+pub spec fn fills(shape: [Bounds], axes: [Steps], offset: Int) -> Bool {
+  any slot in 0..slot_count(axes) { array_order(shape, slot_indexes(axes, slot)) == offset }
+}
+
 pub fn count_slots(axes: [Steps]) -> Size {
   claim result == slot_count(axes)
 
@@ -220,13 +225,13 @@ pub proof fn slots_are_apart(section: Section, a: Int, b: Int) {
   if section.layout is :slice(axes) { slice_slots_are_apart(section.shape, axes, a, b) }
 }
 
-proof fn step_is_inside(bounds: Bounds, steps: Steps, step: Int) {
+pub proof fn step_is_inside(bounds: Bounds, steps: Steps, step: Int) {
   require steps.fit(bounds), 0 <= step < steps.count
 
   claim bounds.lower <= steps.index(step) <= bounds.upper
 }
 
-proof fn slice_slot_is_inside(shape: [Bounds], axes: [Steps], slot: Int) {
+pub proof fn slice_slot_is_inside(shape: [Bounds], axes: [Steps], slot: Int) {
   require all_fit(shape, axes), 0 <= slot
 
   claim 0 <= array_order(shape, slot_indexes(axes, slot)) < element_count(shape)

@@ -65,6 +65,8 @@ pub fn Type.description(self) -> Text {
 
 // Unlike `==`, this tells the two zeros apart, and takes NaN to be the same as itself.
 pub fn Value.is_same(self, other: Value) -> Bool {
+  claim result == identical(self, other)
+
   if self is :real(a) and other is :real(b) { return a.bits() == b.bits() }
   if self is :pair(a) and other is :pair(b) {
     return a.re.bits() == b.re.bits() and a.im.bits() == b.im.bits()

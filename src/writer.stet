@@ -11,7 +11,15 @@ const line_width = 80
 
 pub data Repeat { count: Size, value: Value }
 
+// The value in each slot, with the repeat counts written out.
+pub spec fn slot_values(repeats: [Repeat]) -> [Value] {
+  last = repeats.last() else return []
+  slot_values(repeats[..repeats.size - 1]) + range_list(0, last.count).map(_ => last.value)
+}
+
 pub fn add_value(edit repeats: List<Repeat>, value: Value) {
+  claim identical(slot_values(repeats), slot_values(old repeats) + [value])
+
   if repeats.last() is some(last) and last.value.is_same(value) {
     repeats[repeats.size - 1].count += 1
   } else {

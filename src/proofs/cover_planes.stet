@@ -20,7 +20,7 @@ spec fn is_cover(slices: [List<Steps>], shape: [Bounds], offsets: [Size]) -> Boo
 }
 
 // The offsets rise, and are in one array of this shape, which may be a plane of a larger one.
-pub spec fn can_cover(shape: [Bounds], offsets: [Size]) -> Bool {
+spec fn can_cover(shape: [Bounds], offsets: [Size]) -> Bool {
   size = element_count(shape)
   (every offset in offsets { size > 0 and offset / size == offsets[0] / size })
     and every b in 0..offsets.size {
