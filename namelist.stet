@@ -23,7 +23,7 @@ import ./src/shape {
   Bounds, array_order, element_at, element_count, indexes_of, is_element, offset_of,
 }
 import ./src/value { Value }
-import ./src/writer { Repeat, add_value, slot_values, write_assignment }
+import ./src/writer { Repeat, add_value, slot_values, write_assignment, write_group_start }
 
 // A value in the text. One that has a repeat count is the setting of several elements.
 pub data Setting {
@@ -75,6 +75,10 @@ pub type Reading {
   claim every at, applied in @history {
     @assignments[at].variable == applied.variable
       and @assignments[at].position == applied.statement.name.position
+  }
+  claim every applied in @history {
+    @variables.declarations.get(applied.variable) is some(declaration)
+      and @groups.has(declaration.group.lower_ascii())
   }
   // Every statement was given the elements that its subscripts select, and stayed within them.
   claim every applied in @history { applied.is_valid(@variables.declarations) }
@@ -188,12 +192,39 @@ export fn Reading.overwrites(self) -> [Overwrite] {
 // Writes a namelist that gives the same final values. It sets each element at most once, beside a
 // comment that says where the assignment that set it is in the original text.
 export fn Reading.compact(self) -> List<u8> {
+  // Each variable that the text assigns to is written once, in its own group.
+  claim every applied in @history { Reading.write_variable(variable: applied.variable) called }
+  claim before Reading.write_variable(_, _, written) {
+    not Reading.write_variable(variable: written) called
+      and @variables.declarations.get(written) is some(declaration)
+      and last write_group_start(_, group) returned _
+      and group == declaration.group.lower_ascii()
+  }
+
   var out = List<u8>()
 
   // A model reads its groups one after another, so they keep their order, and an empty one stays.
   for group in @groups {
-    out.extend("&{group}\n")
-    for variable in @variables.members(group) { @write_variable(edit out, variable) }
+    invariant every other, declaration in @variables.declarations {
+      name = declaration.group.lower_ascii()
+      (Reading.write_variable(variable: other) called)
+        == (@groups.has(name) and not _rest.has(name))
+    }
+
+    spec later_groups = _rest
+    write_group_start(edit out, group)
+    members = @variables.members(group)
+    for at, variable in members {
+      invariant last write_group_start(_, started) returned _ and started == group
+      invariant every other, declaration in @variables.declarations {
+        name = declaration.group.lower_ascii()
+        (Reading.write_variable(variable: other) called)
+          == (members[..at].has(other) or (@groups.has(name) and not later_groups.has(name)))
+      }
+
+      @write_variable(edit out, variable)
+    }
+
     out.extend("/\n")
   }
 
@@ -202,9 +233,10 @@ export fn Reading.compact(self) -> List<u8> {
 
 fn Reading.apply(edit self, variable: Size, statement: Statement) fails Refusal {
   require variable < @cells.size
+  proved require @groups.has(@variables.declarations[variable].group.lower_ascii())
 
   spec declared = old @variables.declarations[variable]
-  claim identical(@variables, old @variables)
+  claim identical(@variables, old @variables) and identical(@groups, old @groups)
   claim if succeeds {
     identical(
       @history,

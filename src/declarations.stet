@@ -86,6 +86,14 @@ pub fn Variables.find(self, group: Name, name: Name) -> Size fails Refusal {
 
 // A group's variables, in the order that they were declared.
 pub fn Variables.members(self, group: Str) -> List<Size> {
+  claim every at, variable in result {
+    variable < @declarations.size and not result[..at].has(variable)
+  }
+
+  claim every variable, declaration in @declarations {
+    result.has(variable) == (declaration.group.lower_ascii() == group)
+  }
+
   members = @groups.get(group) else panic("an undeclared group is refused as it's read")
   members.values()
 }

@@ -27,6 +27,8 @@ pub fn add_value(edit repeats: List<Repeat>, value: Value) {
   }
 }
 
+pub fn write_group_start(edit out: List<u8>, group: Str) { out.extend("&{group}\n") }
+
 // Writes a line such as ` a(1:5:2) = 2*7, 8  ! line 3, col 2`.
 pub fn write_assignment(
   edit out: List<u8>,
