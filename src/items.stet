@@ -44,6 +44,8 @@ fn is_at_assignment(scanner: Scanner) -> Bool {
 }
 
 fn parse_item(edit scanner: Scanner) -> Item fails Refusal {
+  claim if succeeds { result.position == old scanner.position }
+
   position = scanner.position
   count = parse_repeat_count(edit scanner) else 1
   if is_at(scanner, item_ends) { return Item { position, count, literal: none } }

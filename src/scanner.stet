@@ -15,11 +15,27 @@ pub type Scanner {
   // The text that hasn't been read yet.
   pub readonly rest: [u8],
   pub readonly position: Position,
+  // All of the text, apart from any byte order mark.
+  text: ProofOnly<List<u8>>,
+}
+  claim @rest.size <= @text.size <= 1 << 56 and @rest == @text[@text.size - @rest.size..]
+  claim is_after(@position, @text[..@text.size - @rest.size])
+  claim every method { @text == old @text and @rest.size <= old @rest.size }
+
+// Whether this is the position of what follows some text.
+spec fn is_after(position: Position, before: [u8]) -> Bool {
+  line_start = before.size - (position.column - 1)
+  position.line == 1 + before.count(byte => byte == '\n')
+    and 0 <= line_start <= before.size
+    and (line_start == 0 or before[line_start - 1] == '\n')
+    and every byte in before[line_start..] { byte != '\n' }
 }
 
 pub fn Scanner.new(text: [u8]) -> Scanner {
+  claim result.rest == result.text and result.rest == (text.strip_prefix(byte_order_mark) else text)
+
   rest = text.strip_prefix(byte_order_mark) else text
-  Scanner { rest, position: Position { line: 1, column: 1 } }
+  Scanner { rest, position: Position { line: 1, column: 1 }, text: proof_only(rest) }
 }
 
 pub fn Scanner.advance(edit self, count: Size) {
@@ -27,7 +43,9 @@ pub fn Scanner.advance(edit self, count: Size) {
 
   claim @rest.size == old @rest.size - count
 
-  for byte in @rest[..count] {
+  for at, byte in @rest[..count] {
+    invariant is_after(@position, @text[..@text.size - @rest.size + at])
+
     if byte == '\n' {
       @position = Position { line: @position.line + 1, column: 1 }
     } else {
