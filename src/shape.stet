@@ -14,11 +14,15 @@ pub spec fn element_count(shape: [Bounds]) -> Int {
   if shape.is_empty() { 1 } else { shape[0].extent() * element_count(shape[1..]) }
 }
 
+pub spec fn is_countable(shape: [Bounds]) -> Bool { element_count(shape) <= 1 << 56 }
+
 // Returns none if there are too many elements to number.
 pub fn count_elements(shape: [Bounds]) -> Size? {
   claim if result is some(count) { count == element_count(shape) }
+  claim (result is not none) == is_countable(shape)
 
   if shape.is_empty() { return 1 }
+  if shape[0].extent() == 0 { return 0 }
   Size.of(try shape[0].extent().checked_mul(try count_elements(shape[1..])))
 }
 

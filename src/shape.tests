@@ -27,3 +27,10 @@ test "a count that would overflow is none" {
   expect count_elements([widest]) == 1 << 32
   expect count_elements([widest, widest]) is none
 }
+
+test "an empty dimension leaves no elements, however wide the others are" {
+  widest = Bounds { lower: i32.min_value(), upper: i32.max_value() }
+  var shape: List<Bounds> = [widest, widest]
+  shape.insert(each(0..3), Bounds { lower: 1, upper: 0 })
+  expect count_elements(shape) == 0
+}
