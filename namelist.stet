@@ -110,17 +110,23 @@ export fn parse(text: [u8], declarations: [Declaration]) -> Reading fails Refusa
   // A statement's refusal reaches the caller.
   claim every Reading.apply failed refusal { fails given and given == refusal }
 
+  claim terminates
+
   variables = Variables(declarations)
   cells =
     declarations.map(declaration => List<SettingId?>.filled(declaration.element_count(), none))
   var reading = Reading { variables, cells }, scanner = Scanner(text)
   while next_group(edit scanner) is some(group) {
+    decreases scanner.rest.size
     invariant reading.variables.declarations == declarations
     invariant reading.history.map(applied => applied.statement) == statements_parsed()
 
     reading.variables.check_group(group)
     _ = reading.groups.add(group.text)
+    spec unread = scanner.rest.size
     while next_statement(edit scanner, group) is some(statement) {
+      decreases scanner.rest.size
+      invariant scanner.rest.size <= unread
       invariant reading.variables.declarations == declarations
       invariant reading.history.map(applied => applied.statement) == statements_parsed()
 

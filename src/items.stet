@@ -13,8 +13,12 @@ const complex_part_ends = ascii_set_where(c => item_ends.has(c) or c == ')')
 
 // Reads up to the next assignment, or the end of the group.
 pub fn parse_items(edit scanner: Scanner) -> List<Item> fails Refusal {
+  claim scanner.rest.size <= old scanner.rest.size
+
   var items = List<Item>(), is_slot_empty = true
   loop {
+    decreases scanner.rest.size
+
     scanner.skip_blanks()
     if is_at(scanner, group_ends) or is_at_assignment(scanner) { return items }
 
@@ -45,6 +49,10 @@ fn is_at_assignment(scanner: Scanner) -> Bool {
 
 fn parse_item(edit scanner: Scanner) -> Item fails Refusal {
   claim if succeeds { result.position == old scanner.position }
+  claim scanner.rest.size <= old scanner.rest.size
+  claim if succeeds and not is_at(old scanner, item_ends) {
+    scanner.rest.size < old scanner.rest.size
+  }
 
   position = scanner.position
   count = parse_repeat_count(edit scanner) else 1

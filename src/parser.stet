@@ -16,7 +16,13 @@ const index_ends = ascii_set_where(c => c is ' ' | 9..=13 | '!' | ',' | ':' | ')
 
 // Moves past the next `&name` or `$name`. Returns none at the end of the text.
 pub fn next_group(edit scanner: Scanner) -> Name? fails Refusal {
+  claim if succeeds {
+    if result is none { scanner.rest.is_empty() } else { scanner.rest.size < old scanner.rest.size }
+  }
+
   loop {
+    decreases scanner.rest.size
+
     scanner.skip_blanks()
     if scanner.rest.is_empty() { return none }
 
@@ -33,6 +39,8 @@ pub fn next_group(edit scanner: Scanner) -> Name? fails Refusal {
 
 // Reads the group's next assignment, or moves past its end and returns none.
 pub fn next_statement(edit scanner: Scanner, group: Name) -> Statement? fails Refusal {
+  claim if succeeds { scanner.rest.size < old scanner.rest.size }
+
   scanner.skip_blanks()
   while scanner.accept(',') { scanner.skip_blanks() }
   if accept_group_end(edit scanner, group) {

@@ -66,6 +66,7 @@ pub fn Scanner.accept(edit self, byte: u8) -> Bool {
 // Moves past blanks, line ends and comments.
 pub fn Scanner.skip_blanks(edit self) {
   claim @rest.size <= old @rest.size
+  claim @rest.first() is not some(' ' | 9..=13 | '!')
 
   loop {
     @advance(@rest.skip(0, blanks))
