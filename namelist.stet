@@ -16,11 +16,11 @@ import ./src/parser { Statement, next_group, next_statement }
 import ./src/refusal { Position, Refusal }
 import ./src/scanner { Scanner }
 import ./src/section {
-  Section, Steps, all_fit, count_slots, fills, slice_offset, slot_count, slot_indexes,
-  slot_is_inside, slots_are_apart,
+  Section, Steps, all_fit, count_slots, fills, slice_is_no_larger, slice_offset, slot_count,
+  slot_indexes, slot_is_inside, slots_are_apart,
 }
 import ./src/shape {
-  Bounds, array_order, element_at, element_count, indexes_of, is_element, offset_of,
+  Bounds, array_order, element_at, element_count, indexes_of, is_countable, is_element, offset_of,
 }
 import ./src/value { Value }
 import ./src/writer { Repeat, add_value, slot_values, write_assignment, write_group_start }
@@ -110,6 +110,8 @@ export fn parse(text: [u8], declarations: [Declaration]) -> Reading fails Refusa
   // A statement's refusal reaches the caller.
   claim every Reading.apply failed refusal { fails given and given == refusal }
 
+  // No text can crash it or hang it. Its recursion is only as deep as a declared rank.
+  claim never panics except ["deep recursion"]
   claim terminates
 
   variables = Variables(declarations)
@@ -242,6 +244,7 @@ fn Reading.apply(edit self, variable: Size, statement: Statement) fails Refusal 
   proved require @groups.has(@variables.declarations[variable].group.lower_ascii())
 
   spec declared = old @variables.declarations[variable]
+  claim never panics except ["deep recursion"]
   claim identical(@variables, old @variables) and identical(@groups, old @groups)
   claim if succeeds {
     identical(
@@ -276,7 +279,17 @@ fn Reading.apply(edit self, variable: Size, statement: Statement) fails Refusal 
     fail Refusal(:too_many_values, statement.items[overrun.run].position, message)
   }
 
+  spec before = old @history
+  spec applied = Applied { variable, statement, section }
+  spec was = (old @cells)[variable]
+  prove applied.is_valid(@variables.declarations)
+  proof runs_fill_as_items_do(runs, statement.items, @settings, assignment, declaration)
+  proof replaced_are_taken(replaced, was, slots(runs), @settings, before, applied, declaration)
+  proof runs_count_elements(runs, @settings, applied, assignment, declaration)
+
   overwrites = tally(replaced, @settings, assignment)
+  proof tally_has_what_is_taken(overwrites, replaced, @settings, before, applied)
+  proof what_is_taken_was_kept(@assignments, before, applied, @variables.declarations)
   deduct(edit @assignments, overwrites)
   @overwrites.extend(overwrites)
 
@@ -284,14 +297,9 @@ fn Reading.apply(edit self, variable: Size, statement: Statement) fails Refusal 
   set_count = runs.sum(run => run.value_count())
   @assignments.push(Assignment { variable, position, set_count, kept_count: set_count })
 
-  spec before = old @history
-  spec applied = Applied { variable, statement, section }
   @history = proof_only(before + [applied])
 
   // The rest shows that the Reading's claims hold for this longer history.
-  spec was = (old @cells)[variable]
-  prove applied.is_valid(@variables.declarations)
-  proof runs_fill_as_items_do(runs, statement.items, @settings, assignment, declaration)
   proof filling_applies(was, @cells[variable], slots(runs), @settings, before, applied, declaration)
   prove every other, cells in @cells {
     if other != variable {
@@ -301,10 +309,7 @@ fn Reading.apply(edit self, variable: Size, statement: Statement) fails Refusal 
     other_variables_stay(cells, @settings, before, applied, @variables.declarations[other], other)
   }
 
-  proof replaced_are_taken(replaced, was, slots(runs), @settings, before, applied, declaration)
   proof tally_reports_all(old @overwrites, overwrites, replaced, @settings, before, applied)
-  proof tally_has_what_is_taken(overwrites, replaced, @settings, before, applied)
-  proof runs_count_elements(runs, @settings, applied, assignment, declaration)
   proof deducting_keeps_counts(
     old @assignments,
     @assignments[..assignment],
@@ -351,6 +356,9 @@ fn add_settings(
 
 // Adds up the replaced elements by the assignment that lost them.
 fn tally(replaced: [Replaced], settings: [Setting], later: Size) -> List<Overwrite> {
+  proved require every lost in replaced { lost.setting < settings.size }
+
+  claim never panics
   claim is_tally(result, replaced, settings, later)
 
   var by_earlier = Map<Size, Overwrite>()
@@ -376,6 +384,12 @@ fn tally(replaced: [Replaced], settings: [Setting], later: Size) -> List<Overwri
 }
 
 fn deduct(edit assignments: [Assignment], overwrites: [Overwrite]) {
+  proved require every overwrite in overwrites { overwrite.earlier < assignments.size }
+  proved require every at, assignment in assignments {
+    lost_in(overwrites, at) <= assignment.kept_count
+  }
+
+  claim never panics
   claim are_deducted(old assignments, assignments, overwrites)
 
   for at, overwrite in overwrites {
@@ -450,9 +464,12 @@ fn values_in(
   cells: [SettingId?],
   settings: [Setting],
 ) -> List<Repeat> {
+  proved require is_countable(shape), all_fit(shape, axes)
+
   claim slot_values(result).size == slot_count(axes)
   claim are_values_of(slot_values(result), shape, axes, cells, settings)
 
+  proof slice_is_no_larger(shape, axes)
   var repeats = List<Repeat>()
   for slot in 0..count_slots(axes) {
     invariant slot_values(repeats).size == slot

@@ -104,6 +104,22 @@ proof fn what_is_taken_is_not_kept(before: [Applied], applied: Applied, earlier:
   }
 }
 
+proof fn what_is_taken_was_kept(
+  assignments: [Assignment],
+  before: [Applied],
+  applied: Applied,
+  declarations: [Declaration],
+) {
+  require are_counts_of(assignments, before)
+  require applied.is_valid(declarations), every earlier in before { earlier.is_valid(declarations) }
+
+  claim every at, assignment in assignments {
+    applied.taken_count(before, at) <= assignment.kept_count
+  } by {
+    what_is_taken_is_not_kept(before, applied, at)
+  }
+}
+
 proof fn one_overwrite_has_the_loss(overwrites: [Overwrite], earlier: Int) {
   require every b in 0..overwrites.size {
     every a in 0..b { overwrites[a].earlier < overwrites[b].earlier }

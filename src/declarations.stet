@@ -4,7 +4,7 @@ import ./parser { Name, PlacedSubscript, Statement }
 import ./refusal { Position, Refusal }
 import ./scanner { is_name }
 import ./section { BadSubscript, Section, Steps, all_fit }
-import ./shape { Bounds, array_order, count_elements, offset_of }
+import ./shape { Bounds, array_order, count_elements, is_countable, offset_of }
 import ./value { Literal, Type, Value }
 
 pub data Declaration {
@@ -23,6 +23,7 @@ pub type Variables {
   groups: Map<Text, Map<Text, Size>>,
 }
   claim is_index_of(@groups, @declarations)
+  claim every declaration in @declarations { is_countable(declaration.shape) }
 
 pub spec fn Declaration.is_named(self, group: Text, name: Text) -> Bool {
   @group.lower_ascii() == group and @name.lower_ascii() == name
@@ -142,6 +143,9 @@ pub spec fn Declaration.blames_subscript(self, statement: Statement, refusal: Re
 
 // Returns the elements that an assignment to this variable may set.
 pub fn Declaration.section(self, statement: Statement) -> Section fails Refusal {
+  proved require is_countable(@shape)
+
+  claim never panics except ["deep recursion"]
   claim succeeds == @allows(statement.subscripts)
   claim if succeeds { @selects(statement.subscripts, result) }
   claim if fails refusal { @blames_subscript(statement, refusal) }

@@ -1,6 +1,7 @@
 // Lays one assignment's values into an array.
 
-import ./section { Section, slots_are_apart }
+import ./section { Section, slot_is_inside, slots_are_apart }
+import ./shape { element_count }
 
 // Names one of the values in the text. An element holds one of these and not a copy of the value,
 // so its value and its source line can't come apart.
@@ -108,6 +109,9 @@ pub spec fn lists_exactly(
 // Puts the runs into a section of an array, and returns the elements that were already set.
 pub fn fill(edit cells: [SettingId?], section: Section, runs: [Run]) -> List<Replaced>
     fails Overrun {
+  proved require cells.size == element_count(section.shape)
+
+  claim never panics except ["deep recursion"]
   claim if succeeds { is_filled(old cells, cells, section, slots(runs)) }
 
   // An empty slot, or one that the values don't reach, keeps what it had.
@@ -166,7 +170,9 @@ fn set_slots(
   edit replaced: List<Replaced>,
 ) {
   require start <= end <= section.size
+  proved require cells.size == element_count(section.shape)
 
+  claim never panics except ["deep recursion"]
   claim reports_losses(replaced, old cells, cells)
   claim every lost in old replaced { replaced.has(lost) }
   claim (old replaced).is_prefix_of(replaced)
@@ -199,6 +205,7 @@ fn set_slots(
       slots_are_apart(section, done, slot)
     }
 
+    proof slot_is_inside(section, slot)
     offset = section.offset(slot)
     if cells[offset] is some(earlier) { replaced.push(Replaced { offset, setting: earlier }) }
     cells[offset] = setting

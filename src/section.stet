@@ -1,6 +1,6 @@
 // Works out which elements a name and its subscripts stand for, and the order that they fill in.
 
-import ./shape { Bounds, array_order, count_elements, element_count }
+import ./shape { Bounds, array_order, count_elements, element_count, is_countable }
 
 // `from:to:stride`. An end that's left out is the dimension's own bound.
 pub data Triplet { from: Int?, to: Int?, stride: Int = 1 }
@@ -118,6 +118,7 @@ pub type Section {
   pub readonly size: Size,
   pub readonly layout: Layout,
 }
+  claim is_countable(@shape)
   claim match @layout {
     :onward(start) => start + @size == element_count(@shape)
     :slice(axes) => all_fit(@shape, axes) and @size == slot_count(axes)
@@ -136,13 +137,14 @@ pub fn Section.onward(shape: [Bounds], start: Size) -> Section {
 
 // Every combination of the indexes in `axes`, which has an item for each dimension.
 pub fn Section.slice(shape: [Bounds], axes: [Steps]) -> Section {
-  proved require all_fit(shape, axes)
+  proved require is_countable(shape), all_fit(shape, axes)
 
   claim result.shape == shape and result.size == slot_count(axes)
   claim every slot in 0..result.size {
     result.element(slot) == array_order(shape, slot_indexes(axes, slot))
   }
 
+  proof slice_is_no_larger(shape, axes)
   Section { shape, size: count_slots(axes), layout: :slice(axes) }
 }
 
@@ -191,17 +193,24 @@ pub spec fn fills(shape: [Bounds], axes: [Steps], offset: Int) -> Bool {
 }
 
 pub fn count_slots(axes: [Steps]) -> Size {
+  proved require slot_count(axes) <= 1 << 56
+
   claim result == slot_count(axes)
+  claim never panics except ["deep recursion"]
 
   if axes.is_empty() { 1 } else { axes[0].count * count_slots(axes[1..]) }
 }
 
 pub fn slice_offset(shape: [Bounds], axes: [Steps], slot: Size) -> Size {
   require axes.size == shape.size
+  proved require is_countable(shape), all_fit(shape, axes)
 
   claim result == array_order(shape, slot_indexes(axes, slot))
+  claim never panics except ["deep recursion"]
 
   axis = axes.first() else return 0
+  proof step_is_inside(shape[0], axis, slot % axis.count)
+  proof slice_slot_is_inside(shape, axes, slot)
   index = axis.at(slot % axis.count)
   outer = slice_offset(shape[1..], axes[1..], slot / axis.count)
   index - shape[0].lower + shape[0].extent() * outer
@@ -251,5 +260,16 @@ proof fn slice_slots_are_apart(shape: [Bounds], axes: [Steps], a: Int, b: Int) {
     if a / axis.count != b / axis.count {
       slice_slots_are_apart(shape[1..], axes[1..], a / axis.count, b / axis.count)
     }
+  }
+}
+
+pub proof fn slice_is_no_larger(shape: [Bounds], axes: [Steps]) {
+  require all_fit(shape, axes)
+
+  claim slot_count(axes) <= element_count(shape)
+
+  if axes.first() is some(axis) {
+    prove axis.count <= shape[0].extent()
+    slice_is_no_larger(shape[1..], axes[1..])
   }
 }

@@ -40,6 +40,9 @@ pub spec fn array_order(shape: [Bounds], indexes: [Int]) -> Int {
 
 // Returns none if the array has no such element.
 pub fn offset_of(shape: [Bounds], indexes: [Int]) -> Size? {
+  proved require is_countable(shape)
+
+  claim never panics except ["deep recursion"]
   claim (result is not none) == is_element(shape, indexes)
   claim if result is some(offset) {
     offset == array_order(shape, indexes) and offset < element_count(shape)
@@ -85,7 +88,7 @@ pub fn indexes_of(shape: [Bounds], offset: Size) -> List<Int> {
 
 // `indexes_of` and `offset_of` undo each other.
 pub proof fn numbering_is_reversible(shape: [Bounds], indexes: [Int], offset: Size) {
-  require offset < element_count(shape)
+  require is_countable(shape), offset < element_count(shape)
 
   claim if offset_of(shape, indexes) returns found {
     (found == offset) == (indexes_of(shape, offset) == indexes)
