@@ -16,8 +16,8 @@ import ./src/parser { Statement, next_group, next_statement }
 import ./src/refusal { Position, Refusal }
 import ./src/scanner { Scanner }
 import ./src/section {
-  Section, Steps, all_fit, count_slots, fills, slice_is_no_larger, slice_offset, slot_count,
-  slot_indexes, slot_is_inside, slots_are_apart,
+  Section, Steps, all_fit, count_slots, fills, slice_is_no_larger, slice_offset,
+  slice_slot_is_inside, slot_count, slot_indexes, slot_is_inside, slots_are_apart,
 }
 import ./src/shape {
   Bounds, array_order, element_at, element_count, indexes_of, is_countable, is_element, offset_of,
@@ -80,6 +80,7 @@ pub type Reading {
     @variables.declarations.get(applied.variable) is some(declaration)
       and @groups.has(declaration.group.lower_ascii())
   }
+  claim every group in @groups { @variables.has_group(group) }
   // Every statement was given the elements that its subscripts select, and stayed within them.
   claim every applied in @history { applied.is_valid(@variables.declarations) }
   // Each element has the value, position and assignment that the last statement to set it gave it.
@@ -164,6 +165,8 @@ export fn Reading.offset(self, variable: Size, indexes: [Int]) -> Size? {
     offset == array_order(shape, indexes) and offset < @elements(variable).size
   }
 
+  claim never panics except ["deep recursion"]
+
   offset_of(@variables.declarations[variable].shape, indexes)
 }
 
@@ -176,6 +179,7 @@ export fn Reading.element_name(self, variable: Size, offset: Size) -> Text {
   claim result.bytes
     == declared.name.bytes
       + if subscripts.is_empty() { [] } else { ['('] + subscripts.join(",") + [')'] }
+  claim never panics
 
   declaration = @variables.declarations[variable]
   if declaration.shape.is_empty() { return declaration.name }
@@ -208,6 +212,9 @@ export fn Reading.compact(self) -> List<u8> {
       and last write_group_start(_, group) returned _
       and group == declaration.group.lower_ascii()
   }
+
+  claim never panics except ["deep recursion"]
+  claim terminates
 
   var out = List<u8>()
 
@@ -419,8 +426,16 @@ fn Reading.write_variable(self, edit out: List<u8>, variable: Size) {
       and slot_values(repeats).size == slot_count(axes)
   }
 
+  claim never panics except ["deep recursion"]
+
   declaration = @variables.declarations[variable]
   cells = @cells[variable]
+  prove every held in cells {
+    if held is some(id) {
+      id < @settings.size and @settings[id].assignment < @assignments.size
+    }
+  }
+
   for at, piece in pieces(declaration.shape, cells, @settings) {
     invariant write_assignment.calls.size == at
 
@@ -433,10 +448,13 @@ fn Reading.write_variable(self, edit out: List<u8>, variable: Size) {
 // Splits an array's set elements into slices, in the order of their assignments.
 fn pieces(shape: [Bounds], cells: [SettingId?], settings: [Setting]) -> List<Piece> {
   proved require cells.size == element_count(shape)
+  proved require are_settings(cells, settings)
 
   // Each element that's set is in one piece, which names its assignment. No other is in any.
   claim every piece in result { piece.is_owned(shape, cells, settings) }
   claim every offset, held in cells { pieces_with(result, shape, offset) == Int(held is not none) }
+  claim never panics except ["deep recursion"]
+  claim terminates
 
   kept = by_assignment(cells, settings)
   assignments = kept.keys().sorted()
@@ -464,8 +482,12 @@ fn values_in(
   cells: [SettingId?],
   settings: [Setting],
 ) -> List<Repeat> {
-  proved require is_countable(shape), all_fit(shape, axes)
+  proved require cells.size == element_count(shape), all_fit(shape, axes)
+  proved require every offset in 0..cells.size {
+    if fills(shape, axes, offset) { owner(cells, settings, offset) is not none }
+  }
 
+  claim never panics except ["deep recursion"]
   claim slot_values(result).size == slot_count(axes)
   claim are_values_of(slot_values(result), shape, axes, cells, settings)
 
@@ -475,6 +497,7 @@ fn values_in(
     invariant slot_values(repeats).size == slot
     invariant are_values_of(slot_values(repeats), shape, axes, cells, settings)
 
+    proof slice_slot_is_inside(shape, axes, slot)
     offset = slice_offset(shape, axes, slot)
     id = cells[offset] else panic("a cover has only elements that are set")
     add_value(edit repeats, settings[id].value)
@@ -485,6 +508,9 @@ fn values_in(
 
 // The offsets of the elements that each assignment kept.
 fn by_assignment(cells: [SettingId?], settings: [Setting]) -> Map<Size, List<Size>> {
+  proved require are_settings(cells, settings)
+
+  claim never panics
   claim are_grouped(result, cells, settings)
 
   var kept = Map<Size, List<Size>>()

@@ -2,6 +2,12 @@
 
 part of namelist
 
+spec fn are_settings(cells: [SettingId?], settings: [Setting]) -> Bool {
+  every held in cells {
+    if held is some(id) { id < settings.size }
+  }
+}
+
 // The assignment that an element has its value from, if any.
 spec fn owner(cells: [SettingId?], settings: [Setting], offset: Int) -> Size? {
   id = try try cells.get(offset)

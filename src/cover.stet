@@ -5,7 +5,7 @@ part proofs/cover_indexes, proofs/cover_planes, proofs/cover_slots
 
 import ./section { Steps, all_fit, fills, slice_has, slot_count, slot_indexes, step_is_inside }
 import ./shape {
-  Bounds, array_order, count_elements, element_at, element_count, is_element,
+  Bounds, array_order, count_elements, element_at, element_count, is_countable, is_element,
   offset_names_its_element,
 }
 
@@ -20,6 +20,7 @@ pub spec fn fill_exactly(slices: [List<Steps>], shape: [Bounds], offsets: [Size]
 
 // Returns slices that between them have each of the offsets once, and no other element.
 pub fn cover(shape: [Bounds], offsets: [Size]) -> List<List<Steps>> {
+  proved require is_countable(shape)
   proved require every at, offset in offsets {
     offset < element_count(shape) and every before in 0..at { offsets[before] < offset }
   }
@@ -31,8 +32,10 @@ pub fn cover(shape: [Bounds], offsets: [Size]) -> List<List<Steps>> {
 
 // The same, but the array may be one plane of the array that the offsets are in.
 fn cover_planes(shape: [Bounds], offsets: [Size]) -> List<List<Steps>> {
-  proved require can_cover(shape, offsets)
+  proved require is_countable(shape), can_cover(shape, offsets)
 
+  claim never panics except ["deep recursion"]
+  claim terminates
   claim is_cover(result, shape, offsets)
 
   if offsets.is_empty() { return [] }
@@ -41,8 +44,8 @@ fn cover_planes(shape: [Bounds], offsets: [Size]) -> List<List<Steps>> {
   if inner.is_empty() { return cover_row(outer, offsets) }
 
   // Each plane is covered alone, and then the planes that have a slice in common share it.
-  plane_size = count_elements(inner) else panic("a plane is no larger than its array")
   proof last_index_is_slowest(shape, 0)
+  plane_size = count_elements(inner) else panic("a plane is no larger than its array")
   planes = offsets.chunks_by(offset => offset / plane_size)
   proof chunks_are_planes(shape, offsets, plane_size)
   prove are_planes(planes, shape, offsets)
@@ -87,7 +90,7 @@ fn cover_row(bounds: Bounds, offsets: [Size]) -> List<List<Steps>> {
 }
 
 fn add_plane(edit planes_with: Stacks, slices: [List<Steps>], index: Int) {
-  proved require rise_below(planes_with, index)
+  proved require is_index(index), rise_below(planes_with, index)
   proved require every at, slice in slices { not slices[..at].has(slice) }
 
   claim rise_below(planes_with, index + 1)
@@ -107,7 +110,7 @@ fn add_plane(edit planes_with: Stacks, slices: [List<Steps>], index: Int) {
 
 // Gives each slice a last dimension, which goes through the planes that have it.
 fn stack(planes_with: Stacks) -> List<List<Steps>> {
-  proved require every _, indexes in planes_with { is_rising(indexes) }
+  proved require every _, indexes in planes_with { are_indexes(indexes) }
 
   claim are_stacks(result, planes_with.entry_list())
 
@@ -132,9 +135,10 @@ fn stack(planes_with: Stacks) -> List<List<Steps>> {
 // Covers rising indexes in one dimension. A later stride cuts an assignment into many blocks of one
 // length, as in 2, 3, 5, 6, 8, 9, and it's shorter to go across those, with 2:8:3 and 3:9:3.
 fn cover_indexes(indexes: [Int]) -> List<Steps> {
-  proved require is_rising(indexes)
+  proved require are_indexes(indexes)
 
   claim splits(result, indexes)
+  claim never panics
 
   starts_by_length = block_starts(indexes)
   var pieces = List<Steps>()
@@ -153,6 +157,9 @@ fn cover_indexes(indexes: [Int]) -> List<Steps> {
 }
 
 fn add_blocks(edit pieces: List<Steps>, starts: [Int], length: Int) {
+  proved require are_indexes(starts)
+
+  claim never panics
   claim every n: Number {
     times_in(pieces, n.value) == times_in(old pieces, n.value) + in_blocks(starts, length, n.value)
   }
@@ -175,6 +182,9 @@ fn add_blocks(edit pieces: List<Steps>, starts: [Int], length: Int) {
 }
 
 fn add_spaced_blocks(edit pieces: List<Steps>, blocks: Steps, length: Int) {
+  proved require blocks.fit(widest)
+
+  claim never panics
   claim adds_grid(old pieces, pieces, blocks, blocks.count, length)
 
   if blocks.count > length {
@@ -189,6 +199,7 @@ fn add_spaced_blocks(edit pieces: List<Steps>, blocks: Steps, length: Int) {
     for block in 0..blocks.count {
       invariant adds_grid(old pieces, pieces, blocks, block, length)
 
+      proof step_is_inside(widest, blocks, block)
       along = Steps { first: blocks.at(block), stride: 1, count: length }
       proof block_adds_to_grid(old pieces, pieces, along, blocks, block)
       pieces.push(along)
@@ -198,7 +209,7 @@ fn add_spaced_blocks(edit pieces: List<Steps>, blocks: Steps, length: Int) {
 
 // Returns where the blocks of consecutive indexes start, for each length of block.
 fn block_starts(indexes: [Int]) -> Map<Int, List<Int>> {
-  proved require is_rising(indexes)
+  proved require are_indexes(indexes)
 
   claim are_blocks_of(result, indexes)
 
@@ -227,10 +238,15 @@ const strides_to_try = 16
 // Splits rising numbers into evenly spaced sets, always taking the longest from the lowest one
 // left.
 fn evenly_spaced(numbers: [Int]) -> List<Steps> {
-  claim splits(result, numbers)
+  proved require are_indexes(numbers)
+
+  claim splits(result, numbers) and every set in result { set.fit(widest) }
+  claim never panics
 
   var left = Set.of(numbers), sets = List<Steps>()
   for at, first in numbers {
+    invariant every set in sets { set.fit(widest) }
+    invariant every number in left { is_index(number) }
     invariant every done in numbers[..at] { not left.has(done) }
     invariant every n: Number {
       times_in(sets, n.value) + Int(is_left(left, n.value)) == Int(is_in(numbers, n.value))
@@ -248,8 +264,11 @@ fn evenly_spaced(numbers: [Int]) -> List<Steps> {
 }
 
 fn longest_from(first: Int, seconds: [Int], left: Set<Int>) -> Steps {
-  proved require left.has(first)
+  proved require left.has(first), every number in left { is_index(number) }
+  proved require every second in seconds { is_index(second) and first < second }
 
+  claim never panics
+  claim terminates
   claim result.first == first and are_left(left, result)
 
   var longest = Steps { first, stride: 1, count: 1 }
@@ -259,6 +278,8 @@ fn longest_from(first: Int, seconds: [Int], left: Set<Int>) -> Steps {
     stride = second - first
     var count = 1
     while left.has(first + count * stride) {
+      decreases i32.max_value() - (first + count * stride)
+      invariant count >= 1 and is_index(first + (count - 1) * stride)
       invariant every step in 0..count { is_left(left, first + step * stride) }
 
       count += 1
@@ -271,6 +292,9 @@ fn longest_from(first: Int, seconds: [Int], left: Set<Int>) -> Steps {
 }
 
 fn remove_all(edit left: Set<Int>, steps: Steps) {
+  proved require steps.fit(widest)
+
+  claim never panics
   claim every n: Int { left.has(n) == ((old left).has(n) and not steps.has(n)) }
 
   for step in 0..steps.count {
@@ -278,6 +302,7 @@ fn remove_all(edit left: Set<Int>, steps: Steps) {
     invariant every n in left { (old left).has(n) }
     invariant every n in old left { left.has(n) or steps.has(n) }
 
+    proof step_is_inside(widest, steps, step)
     _ = left.swap_remove(steps.at(step))
   }
 }

@@ -64,6 +64,8 @@ pub fn Variables.new(declarations: [Declaration]) -> Variables fails Refusal {
   Variables { declarations, groups }
 }
 
+pub spec fn Variables.has_group(self, group: Text) -> Bool { @groups.has(group) }
+
 pub fn Variables.check_group(self, group: Name) fails Refusal {
   if not @groups.has(group.text) {
     fail Refusal(:unknown_group, group.position, "there is no group {group.text}")
@@ -87,6 +89,9 @@ pub fn Variables.find(self, group: Name, name: Name) -> Size fails Refusal {
 
 // A group's variables, in the order that they were declared.
 pub fn Variables.members(self, group: Str) -> List<Size> {
+  proved require @has_group(group)
+
+  claim never panics
   claim every at, variable in result {
     variable < @declarations.size and not result[..at].has(variable)
   }

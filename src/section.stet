@@ -20,7 +20,7 @@ pub spec fn Steps.has(self, index: Int) -> Bool {
   any step in 0..@count { @index(step) == index }
 }
 
-spec fn Steps.fit(self, bounds: Bounds) -> Bool {
+pub spec fn Steps.fit(self, bounds: Bounds) -> Bool {
   bounds.lower <= @first <= bounds.upper and bounds.lower <= @index(@count - 1) <= bounds.upper
 }
 

@@ -2,7 +2,7 @@
 
 import ./declarations { Declaration }
 import ./refusal { Position }
-import ./section { Steps }
+import ./section { Steps, all_fit }
 import ./shape { Bounds }
 import ./value { Value }
 
@@ -37,6 +37,10 @@ pub fn write_assignment(
   repeats: [Repeat],
   origin: Position,
 ) {
+  proved require all_fit(declaration.shape, axes)
+
+  claim never panics
+
   var line_start = out.size
   out.extend(" {slice_name(declaration, axes)} =")
   for at, repeat in repeats {

@@ -11,6 +11,14 @@ spec fn is_rising(numbers: [Int]) -> Bool {
   }
 }
 
+const widest = Bounds { lower: i32.min_value(), upper: i32.max_value() }
+
+spec fn is_index(number: Int) -> Bool { widest.lower <= number <= widest.upper }
+
+spec fn are_indexes(numbers: [Int]) -> Bool {
+  is_rising(numbers) and every number in numbers { is_index(number) }
+}
+
 spec fn is_in(numbers: [Int], number: Int) -> Bool {
   any each in numbers { each == number }
 }
@@ -63,7 +71,7 @@ spec fn adds_grid(before: [Steps], after: [Steps], starts: Steps, count: Int, le
 
 spec fn are_blocks_of(starts: Map<Int, List<Int>>, indexes: [Int]) -> Bool {
   (every _, list in starts {
-    every start in list { is_in(indexes, start) }
+    is_rising(list) and every start in list { is_in(indexes, start) }
   })
     and every n: Number {
       in_all_blocks(starts.entry_list(), n.value) == Int(is_in(indexes, n.value))

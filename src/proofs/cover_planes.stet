@@ -64,7 +64,7 @@ spec fn are_stacks(slices: [List<Steps>], entries: [MapEntry<List<Steps>, List<I
 
 spec fn rise_below(planes_with: Stacks, end: Int) -> Bool {
   every _, indexes in planes_with {
-    is_rising(indexes) and every index in indexes { index < end }
+    are_indexes(indexes) and every index in indexes { index < end }
   }
 }
 
