@@ -121,17 +121,12 @@ export fn parse(text: [u8], declarations: [Declaration]) -> Reading fails Refusa
   var reading = Reading { variables, cells }, scanner = Scanner(text)
   while next_group(edit scanner) is some(group) {
     decreases scanner.rest.size
-    invariant reading.variables.declarations == declarations
     invariant reading.history.map(applied => applied.statement) == statements_parsed()
 
     reading.variables.check_group(group)
     _ = reading.groups.add(group.text)
-    spec unread = scanner.rest.size
     while next_statement(edit scanner, group) is some(statement) {
       decreases scanner.rest.size
-      invariant scanner.rest.size <= unread
-      invariant reading.variables.declarations == declarations
-      invariant reading.history.map(applied => applied.statement) == statements_parsed()
 
       reading.apply(reading.variables.find(group, statement.name), statement)
     }
@@ -230,7 +225,6 @@ export fn Reading.compact(self) -> List<u8> {
     write_group_start(edit out, group)
     members = @variables.members(group)
     for at, variable in members {
-      invariant last write_group_start(_, started) returned _ and started == group
       invariant every other, declaration in @variables.declarations {
         name = declaration.group.lower_ascii()
         (Reading.write_variable(variable: other) called)
@@ -289,7 +283,6 @@ fn Reading.apply(edit self, variable: Size, statement: Statement) fails Refusal 
   spec before = old @history
   spec applied = Applied { variable, statement, section }
   spec was = (old @cells)[variable]
-  prove applied.is_valid(@variables.declarations)
   proof runs_fill_as_items_do(runs, statement.items, @settings, assignment, declaration)
   proof replaced_are_taken(replaced, was, slots(runs), @settings, before, applied, declaration)
   proof runs_count_elements(runs, @settings, applied, assignment, declaration)
@@ -344,11 +337,7 @@ fn add_settings(
   }
 
   var runs = List<Run>()
-  for at, item in items {
-    invariant old settings.size <= settings.size
-      and identical(settings[..old settings.size], old settings)
-    invariant are_runs_of(runs, items[..at], settings, assignment, declaration)
-
+  for item in items {
     if item.literal is some(literal) {
       value = declaration.value(literal, item.position)
       runs.push(Run { count: item.count, setting: settings.size })
@@ -430,15 +419,8 @@ fn Reading.write_variable(self, edit out: List<u8>, variable: Size) {
 
   declaration = @variables.declarations[variable]
   cells = @cells[variable]
-  prove every held in cells {
-    if held is some(id) {
-      id < @settings.size and @settings[id].assignment < @assignments.size
-    }
-  }
 
-  for at, piece in pieces(declaration.shape, cells, @settings) {
-    invariant write_assignment.calls.size == at
-
+  for piece in pieces(declaration.shape, cells, @settings) {
     repeats = values_in(declaration.shape, piece.axes, cells, @settings)
     origin = @assignments[piece.assignment].position
     write_assignment(edit out, declaration, piece.axes, repeats, origin)
@@ -460,7 +442,6 @@ fn pieces(shape: [Bounds], cells: [SettingId?], settings: [Setting]) -> List<Pie
   assignments = kept.keys().sorted()
   var found = List<Piece>()
   for at, assignment in assignments {
-    invariant every piece in found { piece.is_owned(shape, cells, settings) }
     invariant every offset in 0..cells.size {
       pieces_with(found, shape, offset)
         == Int(owner(cells, settings, offset) is some(its) and assignments[..at].has(its))
@@ -495,7 +476,6 @@ fn values_in(
   var repeats = List<Repeat>()
   for slot in 0..count_slots(axes) {
     invariant slot_values(repeats).size == slot
-    invariant are_values_of(slot_values(repeats), shape, axes, cells, settings)
 
     proof slice_slot_is_inside(shape, axes, slot)
     offset = slice_offset(shape, axes, slot)

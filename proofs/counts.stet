@@ -42,14 +42,7 @@ proof fn slots_count_elements(section: Section, ids: [SettingId?]) {
   if ids.is_empty() { return }
   last = ids.size - 1
   slots_count_elements(section, ids[..last])
-  if ids[last] is none {
-    count_same(
-      offsets,
-      offset => sets(section, ids, offset),
-      offset => sets(section, ids[..last], offset),
-    )
-    return
-  }
+  if ids[last] is none { return }
 
   slot_is_inside(section, last)
   prove every slot in 0..last { section.element(slot) != section.element(last) } by {
@@ -99,9 +92,7 @@ proof fn what_is_taken_is_not_kept(before: [Applied], applied: Applied, earlier:
 
   spec loser = before[earlier]
   claim loser.kept_count(before + [applied], earlier)
-      == loser.kept_count(before, earlier) - applied.taken_count(before, earlier) by {
-    cases loser.variable == applied.variable
-  }
+    == loser.kept_count(before, earlier) - applied.taken_count(before, earlier)
 }
 
 proof fn what_is_taken_was_kept(
@@ -179,6 +170,4 @@ proof fn deducting_keeps_counts(
   } by {
     what_is_taken_is_not_kept(before, applied, at)
   }
-
-  prove applied.kept_count(before + [applied], before.size) == applied.set_count()
 }

@@ -110,14 +110,6 @@ proof fn replaced_are_taken(
   prove every offset in 0..cells.size {
     sets(applied.section, ids, offset) == applied.sets(applied.variable, offset)
   }
-
-  prove every offset, held in cells {
-    match held {
-      none => last_to_set(before, applied.variable, offset) is none
-      some(id) => id < settings.size
-        and last_to_set(before, applied.variable, offset) == Int(settings[id].assignment)
-    }
-  }
 }
 
 proof fn losses_count_elements(replaced: [Replaced], settings: [Setting], earlier: Int, size: Int) {
@@ -151,11 +143,6 @@ proof fn losses_count_taken(
     == applied.taken_count(before, earlier)
 
   losses_count_elements(replaced, settings, earlier, applied.offsets().size)
-  count_same(
-    applied.offsets(),
-    offset => lists_loss(replaced, settings, earlier, offset),
-    offset => applied.takes(before, earlier, offset),
-  )
 }
 
 proof fn tally_reports_all(

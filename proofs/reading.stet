@@ -109,9 +109,7 @@ proof fn runs_overrun_as_items_do(
 ) {
   require are_runs_of(runs, items, settings, assignment, declaration)
 
-  claim overruns(runs, room) == runs_past(items, room) by {
-    runs_fill_as_items_do(runs, items, settings, assignment, declaration)
-  }
+  claim overruns(runs, room) == runs_past(items, room)
 
   claim every size in 0..=runs.size {
     overruns(runs[..size], room) == runs_past(items[..size], room)

@@ -81,7 +81,6 @@ fn cover_row(bounds: Bounds, offsets: [Size]) -> List<List<Steps>> {
 
   claim is_cover(result, [bounds], offsets)
 
-  prove element_count([bounds]) == bounds.extent()
   indexes = offsets.map(offset => bounds.lower + offset % bounds.extent())
   pieces = cover_indexes(indexes)
   slices = pieces.map(steps => List.filled(1, steps))
@@ -116,8 +115,6 @@ fn stack(planes_with: Stacks) -> List<List<Steps>> {
 
   var slices = List<List<Steps>>()
   for slice, indexes in planes_with {
-    invariant are_stacks(slices, planes_with.entry_list()[..planes_with.size - _rest.size()])
-
     pieces = cover_indexes(indexes)
     stacked = pieces.map(steps => slice + [steps])
     proof one_more_stack(
@@ -144,7 +141,6 @@ fn cover_indexes(indexes: [Int]) -> List<Steps> {
   var pieces = List<Steps>()
   spec var done = 0
   for length, starts in starts_by_length {
-    invariant done == starts_by_length.size - _rest.size()
     invariant every n: Number {
       times_in(pieces, n.value) == in_all_blocks(starts_by_length.entry_list()[..done], n.value)
     }
@@ -197,9 +193,9 @@ fn add_spaced_blocks(edit pieces: List<Steps>, blocks: Steps, length: Int) {
     }
   } else {
     for block in 0..blocks.count {
+      // It's the same grid as above, but it grows by a block at a time.
       invariant adds_grid(old pieces, pieces, blocks, block, length)
 
-      proof step_is_inside(widest, blocks, block)
       along = Steps { first: blocks.at(block), stride: 1, count: length }
       proof block_adds_to_grid(old pieces, pieces, along, blocks, block)
       pieces.push(along)
@@ -245,8 +241,6 @@ fn evenly_spaced(numbers: [Int]) -> List<Steps> {
 
   var left = Set.of(numbers), sets = List<Steps>()
   for at, first in numbers {
-    invariant every set in sets { set.fit(widest) }
-    invariant every number in left { is_index(number) }
     invariant every done in numbers[..at] { not left.has(done) }
     invariant every n: Number {
       times_in(sets, n.value) + Int(is_left(left, n.value)) == Int(is_in(numbers, n.value))
@@ -273,14 +267,11 @@ fn longest_from(first: Int, seconds: [Int], left: Set<Int>) -> Steps {
 
   var longest = Steps { first, stride: 1, count: 1 }
   for second in seconds {
-    invariant longest.first == first and are_left(left, longest)
-
     stride = second - first
     var count = 1
     while left.has(first + count * stride) {
       decreases i32.max_value() - (first + count * stride)
       invariant count >= 1 and is_index(first + (count - 1) * stride)
-      invariant every step in 0..count { is_left(left, first + step * stride) }
 
       count += 1
     }
@@ -298,11 +289,9 @@ fn remove_all(edit left: Set<Int>, steps: Steps) {
   claim every n: Int { left.has(n) == ((old left).has(n) and not steps.has(n)) }
 
   for step in 0..steps.count {
-    invariant every done in 0..step { not is_left(left, steps.index(done)) }
     invariant every n in left { (old left).has(n) }
     invariant every n in old left { left.has(n) or steps.has(n) }
 
-    proof step_is_inside(widest, steps, step)
     _ = left.swap_remove(steps.at(step))
   }
 }

@@ -189,16 +189,9 @@ fn set_slots(
   }
 
   for slot in start..end {
-    invariant (old replaced).is_prefix_of(replaced)
-    invariant are_held_in(replaced[old replaced.size..], old cells)
     invariant every offset, held in old cells {
       lists(replaced[old replaced.size..], offset)
         == (held is not none and any done in start..slot { section.element(done) == offset })
-    }
-
-    invariant every offset in 0..cells.size {
-      cells[offset] == (old cells)[offset]
-        or any done in start..slot { section.element(done) == offset }
     }
 
     prove every done in start..slot { section.element(done) != section.element(slot) } by {

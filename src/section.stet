@@ -209,7 +209,6 @@ pub fn slice_offset(shape: [Bounds], axes: [Steps], slot: Size) -> Size {
   claim never panics except ["deep recursion"]
 
   axis = axes.first() else return 0
-  proof step_is_inside(shape[0], axis, slot % axis.count)
   proof slice_slot_is_inside(shape, axes, slot)
   index = axis.at(slot % axis.count)
   outer = slice_offset(shape[1..], axes[1..], slot / axis.count)

@@ -77,7 +77,6 @@ pub fn indexes_of(shape: [Bounds], offset: Size) -> List<Int> {
   var indexes = List<Int>(), outer = offset
   for at, bounds in shape {
     invariant indexes + element_at(shape[at..], outer) == element_at(shape, offset)
-    invariant element_count(shape[at..]) > 0
 
     indexes.push(bounds.lower + outer % bounds.extent())
     outer /= bounds.extent()

@@ -93,8 +93,6 @@ proof fn one_more_block(starts: Steps, block: Int, length: Int, number: Int) {
   claim in_grid(starts, block + 1, length, number)
     == in_grid(starts, block, length, number) + Int(0 <= number - starts.index(block) < length)
 
-  prove every before in 0..block { starts.index(before) != starts.index(block) }
-
   if length > 0 { one_more_block(starts, block, length - 1, number) }
 }
 
@@ -106,7 +104,6 @@ proof fn spacing_keeps_blocks(sets: [Steps], starts: [Int], length: Int, number:
   if length <= 0 { return }
   start = Number { value: number - (length - 1) }
   spacing_keeps_blocks(sets, starts, length - 1, number)
-  prove times_in(sets, start.value) == Int(is_in(starts, start.value))
   prove in_spaced_blocks(sets, length, number)
     == in_spaced_blocks(sets, length - 1, number) + times_in(sets, start.value)
 }

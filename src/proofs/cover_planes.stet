@@ -233,8 +233,6 @@ proof fn one_dimension_is_covered(
     slices_with(slices, point.indexes) == Int(has_element(shape, offsets, point.indexes))
   } by {
     stacking_counts([], pieces, slices, point.indexes)
-    last = Number { value: point.indexes.last() else 0 }
-    prove times_in(pieces, last.value) == Int(is_in(indexes, last.value))
   }
 }
 
@@ -245,20 +243,12 @@ proof fn stacking_counts(slice: [Steps], pieces: [Steps], stacked: [List<Steps>]
 
   if pieces.last() is some(piece) {
     stacking_counts(slice, pieces[..pieces.size - 1], stacked[..pieces.size - 1], indexes)
-    one_more_axis(slice, piece, indexes)
   }
 }
 
 spec fn stack_with(slice: [Steps], pieces: [Steps], indexes: [Int]) -> Int {
   index = indexes.last() else return 0
   if slice_has(slice, indexes[..indexes.size - 1]) { times_in(pieces, index) } else { 0 }
-}
-
-proof fn one_more_axis(slice: [Steps], axis: Steps, indexes: [Int]) {
-  claim slice_has(slice + [axis], indexes)
-    == (indexes.last() is some(index)
-      and slice_has(slice, indexes[..indexes.size - 1])
-      and axis.has(index))
 }
 
 proof fn one_more_stack(
@@ -281,7 +271,5 @@ proof fn one_more_stack(
     slices_with(slices + stacked, point.indexes) == stacks_with(entries, point.indexes)
   } by {
     stacking_counts(entry.key, pieces, stacked, point.indexes)
-    last = Number { value: point.indexes.last() else 0 }
-    prove times_in(pieces, last.value) == Int(is_in(entry.value, last.value))
   }
 }

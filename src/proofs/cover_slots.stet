@@ -11,9 +11,7 @@ proof fn cover_fills_exactly(slices: [List<Steps>], shape: [Bounds], offsets: [S
   prove every axes in slices { all_fit(shape, axes) } by {
     first = Point { indexes: axes.map(axis => axis.index(0)) }
     last = Point { indexes: axes.map(axis => axis.index(axis.count - 1)) }
-    prove slice_has(axes, first.indexes) and slice_has(axes, last.indexes)
     prove slices_with(slices, first.indexes) > 0 and slices_with(slices, last.indexes) > 0
-    prove is_element(shape, first.indexes) and is_element(shape, last.indexes)
   }
 
   prove every offset in 0..element_count(shape) {
@@ -25,7 +23,6 @@ proof fn cover_fills_exactly(slices: [List<Steps>], shape: [Bounds], offsets: [S
     }
 
     count_same(slices, axes => fills(shape, axes, offset), axes => slice_has(axes, point.indexes))
-    prove slices_with(slices, point.indexes) == Int(has_element(shape, offsets, point.indexes))
   }
 }
 
@@ -50,11 +47,7 @@ proof fn slot_is_in_slice(shape: [Bounds], axes: [Steps], slot: Int) {
 
   claim slice_has(axes, slot_indexes(axes, slot)) and is_element(shape, slot_indexes(axes, slot))
 
-  if axes.first() is some(axis) {
-    prove axis.has(axis.index(slot % axis.count))
-    step_is_inside(shape[0], axis, slot % axis.count)
-    slot_is_in_slice(shape[1..], axes[1..], slot / axis.count)
-  }
+  if axes.first() is some(axis) { slot_is_in_slice(shape[1..], axes[1..], slot / axis.count) }
 }
 
 spec fn slot_of(axes: [Steps], indexes: [Int]) -> Int {
