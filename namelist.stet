@@ -108,8 +108,15 @@ export fn parse(text: [u8], declarations: [Declaration]) -> Reading fails Refusa
       and declarations[variable].is_named(group.text, statement.name.text)
   }
 
-  // A statement's refusal reaches the caller.
+  // A statement's refusal reaches the caller, and a text is refused only if one of its steps is.
   claim every Reading.apply failed refusal { fails given and given == refusal }
+  claim fails
+    == (Variables.new failed _
+      or next_group failed _
+      or Variables.check_group failed _
+      or next_statement failed _
+      or Variables.find failed _
+      or Reading.apply failed _)
 
   // No text can crash it or hang it. Its recursion is only as deep as a declared rank.
   claim never panics except ["deep recursion"]

@@ -4,7 +4,13 @@
 // The indexes of one dimension, with both ends included. If `upper` is below `lower`, it has none.
 pub data Bounds { lower: i32, upper: i32 }
 
-pub fn Bounds.extent(self) -> Size { max(Int(@upper) - Int(@lower) + 1, 0) }
+pub fn Bounds.extent(self) -> Size {
+  claim every index: Int {
+    (0 <= index - @lower < result) == (@lower <= index <= @upper)
+  }
+
+  max(Int(@upper) - Int(@lower) + 1, 0)
+}
 
 pub fn Bounds.has(self, index: Int) -> Bool { @lower <= index <= @upper }
 

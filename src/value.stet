@@ -25,7 +25,24 @@ pub type BadValue = wrong_type | out_of_range | too_long
 
 pub const digits = ascii_set("0123456789")
 
+// A C caller copies a value into its own variable, so it relies on the kind and the size.
+spec fn Type.holds(self, value: Value) -> Bool {
+  match self {
+    :integer32 => value is :integer(number) and i32.min_value() <= number <= i32.max_value()
+    :integer64 => value is :integer(_)
+    :real32 | :real64 => value is :real(_)
+    :complex32 | :complex64 => value is :pair(_)
+    :logical => value is :logical(_)
+    :character(length) => value is :string(string) and string.size <= length
+  }
+}
+
 pub fn Type.read(self, literal: Literal) -> Value fails BadValue {
+  claim if succeeds { @holds(result) }
+  claim if succeeds and result is :integer(number) {
+    literal is :bare(word) and parsed_int(word) == number
+  }
+
   match (self, literal) {
     (:integer32, :bare(word)) => :integer(i32.of(read_integer(word)) else fail :out_of_range)
     (:integer64, :bare(word)) => :integer(read_integer(word))
