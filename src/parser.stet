@@ -82,11 +82,21 @@ fn accept_group_end(edit scanner: Scanner, group: Name) -> Bool fails Refusal {
 fn finish_closing_line(edit scanner: Scanner) fails Refusal {
   line = scanner.position.line
   scanner.skip_blanks()
+  while scanner.position.line == line and is_at_end_mark(scanner) {
+    scanner.advance("&end".size)
+    scanner.skip_blanks()
+  }
+
   if scanner.position.line == line
       and scanner.rest.first() is some(next)
       and next is not '&' | '$' {
     fail scanner.expected("nothing more on the line that ends a group")
   }
+}
+
+fn is_at_end_mark(scanner: Scanner) -> Bool {
+  var ahead = copy scanner
+  accept_group_mark(edit ahead) and ahead.name() == "end"
 }
 
 // Whether a line has a name or a subscript followed by one `=`. A banner like `== Grid ==` doesn't.

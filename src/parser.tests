@@ -21,6 +21,7 @@ fn complaint(text: Str) -> Text {
 test "groups may be marked in the old ways too" {
   expect outline("&One A=1,2, b%C = 3/ $two x= $END\n$three, y=1 $\n&four /\n&end")
     == "&one a:2 b%c:1 &two x:0 &three y:1 &four"
+  expect outline("&g / &END ! done\n&h / $end &ending /\n&end of file") == "&g &h &ending"
 }
 
 test "titles, banners and comments in any encoding are skipped" {
@@ -53,5 +54,6 @@ test complaint {
   "&g a(n)=1 /"          => "1:6 expected a 64-bit integer in a subscript"
   "&g a(1 2)=1 /"        => "1:8 expected `,` or `)` after a subscript"
   "&g dt=1/3 /"          => "1:9 expected nothing more on the line that ends a group"
+  "&g a=1 / &end 2, 3"   => "1:15 expected nothing more on the line that ends a group"
   "&g a=1 /\n b(2) = 2/" => "2:2 this assignment is outside any group"
 }
