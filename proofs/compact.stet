@@ -8,12 +8,6 @@ spec fn are_settings(cells: [SettingId?], settings: [Setting]) -> Bool {
   }
 }
 
-// The assignment that an element has its value from, if any.
-spec fn owner(cells: [SettingId?], settings: [Setting], offset: Int) -> Size? {
-  id = try try cells.get(offset)
-  settings.get(id)?.assignment
-}
-
 spec fn are_grouped(kept: Map<Size, List<Size>>, cells: [SettingId?], settings: [Setting]) -> Bool {
   (every assignment, offsets in kept {
     every at, offset in offsets {
@@ -27,34 +21,6 @@ spec fn are_grouped(kept: Map<Size, List<Size>>, cells: [SettingId?], settings: 
           and kept.get(assignment) is some(offsets)
           and offsets.has(offset))
     }
-}
-
-spec fn pieces_with(all: [Piece], shape: [Bounds], offset: Int) -> Int {
-  all.count(piece => fills(shape, piece.axes, offset))
-}
-
-// It's inside the array, and all its elements have their values from its assignment.
-spec fn Piece.is_owned(self, shape: [Bounds], cells: [SettingId?], settings: [Setting]) -> Bool {
-  opaque
-
-  all_fit(shape, @axes) and every offset in 0..cells.size {
-    if fills(shape, @axes, offset) { owner(cells, settings, offset) == @assignment }
-  }
-}
-
-// Each is the value of the element in its slot.
-spec fn are_values_of(
-  values: [Value],
-  shape: [Bounds],
-  axes: [Steps],
-  cells: [SettingId?],
-  settings: [Setting],
-) -> Bool {
-  every slot, value in values {
-    cells.get(array_order(shape, slot_indexes(axes, slot))) is some(some(id))
-      and id < settings.size
-      and identical(settings[id].value, value)
-  }
 }
 
 proof fn cover_gives_pieces(

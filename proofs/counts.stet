@@ -2,15 +2,6 @@
 
 part of namelist
 
-spec fn are_counts_of(assignments: [Assignment], history: [Applied]) -> Bool {
-  opaque
-
-  assignments.size == history.size and every at, applied in history {
-    assignments[at].set_count == applied.set_count()
-      and assignments[at].kept_count == applied.kept_count(history, at)
-  }
-}
-
 // How many elements an assignment lost in some overwrites.
 spec fn lost_in(overwrites: [Overwrite], earlier: Int) -> Int {
   overwrites.sum(overwrite => if overwrite.earlier == earlier {

@@ -2,34 +2,6 @@
 
 part of namelist
 
-spec fn Overwrite.is_right(self, history: [Applied]) -> Bool {
-  applied = history.get(@later) else return false
-  before = history[..@later]
-  @earlier < @later
-    and @element_count == applied.taken_count(before, @earlier)
-    and @first_offset < applied.offsets().size
-    and applied.takes(before, @earlier, @first_offset)
-    and every offset in 0..@first_offset { not applied.takes(before, @earlier, offset) }
-}
-
-spec fn are_overwrites_of(overwrites: [Overwrite], history: [Applied]) -> Bool {
-  opaque
-
-  (every overwrite in overwrites { overwrite.is_right(history) })
-    and (every later, applied in history {
-      every earlier in 0..later {
-        if applied.taken_count(history[..later], earlier) > 0 {
-          any overwrite in overwrites { overwrite.earlier == earlier and overwrite.later == later }
-        }
-      }
-    })
-    and every at in 1..overwrites.size { overwrites[at - 1].is_before(overwrites[at]) }
-}
-
-spec fn Overwrite.is_before(self, other: Overwrite) -> Bool {
-  @later < other.later or (@later == other.later and @earlier < other.earlier)
-}
-
 spec fn is_lost_by(lost: Replaced, settings: [Setting], assignment: Int) -> Bool {
   lost.setting < settings.size and settings[lost.setting].assignment == assignment
 }

@@ -2,54 +2,6 @@
 
 part of namelist
 
-spec fn statements_parsed() -> [Statement] {
-  next_statement.calls.flat_map(call => if call.result is some(some(statement)) {
-    [statement]
-  } else {
-    []
-  })
-}
-
-// The setting is this item of this assignment, read as the variable's type.
-spec fn Setting.is_from(self, item: Item, assignment: Int, declaration: Declaration) -> Bool {
-  @assignment == assignment
-    and @position == item.position
-    and item.literal is some(literal)
-    and declaration.element_type.read(literal) returns value
-    and identical(@value, value)
-}
-
-// An element holds the value in its slot of the last statement to set it, or else nothing.
-spec fn is_final(
-  held: SettingId?,
-  settings: [Setting],
-  history: [Applied],
-  declaration: Declaration,
-  variable: Int,
-  offset: Int,
-) -> Bool {
-  last = last_to_set(history, variable, offset) else return held is none
-  held is some(id)
-    and id < settings.size
-    and any slot, item in slot_items(history[last].statement.items) {
-      history[last].section.element(slot) == offset
-        and settings[id].is_from(item, last, declaration)
-    }
-}
-
-spec fn are_final(
-  cells: [SettingId?],
-  settings: [Setting],
-  history: [Applied],
-  declaration: Declaration,
-  variable: Int,
-) -> Bool {
-  opaque
-  every offset, held in cells {
-    is_final(held, settings, history, declaration, variable, offset)
-  }
-}
-
 // Each slot has its item's setting, or is empty as its item is.
 spec fn stand_for(
   ids: [SettingId?],

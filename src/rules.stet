@@ -1,0 +1,122 @@
+// What it means for a Reading to agree with its history. Only claims use these.
+
+part of namelist
+
+spec fn statements_parsed() -> [Statement] {
+  next_statement.calls.flat_map(call => if call.result is some(some(statement)) {
+    [statement]
+  } else {
+    []
+  })
+}
+
+// The setting is this item of this assignment, read as the variable's type.
+spec fn Setting.is_from(self, item: Item, assignment: Int, declaration: Declaration) -> Bool {
+  @assignment == assignment
+    and @position == item.position
+    and item.literal is some(literal)
+    and declaration.element_type.read(literal) returns value
+    and identical(@value, value)
+}
+
+// An element holds the value in its slot of the last statement to set it, or else nothing.
+spec fn is_final(
+  held: SettingId?,
+  settings: [Setting],
+  history: [Applied],
+  declaration: Declaration,
+  variable: Int,
+  offset: Int,
+) -> Bool {
+  last = last_to_set(history, variable, offset) else return held is none
+  held is some(id)
+    and id < settings.size
+    and any slot, item in slot_items(history[last].statement.items) {
+      history[last].section.element(slot) == offset
+        and settings[id].is_from(item, last, declaration)
+    }
+}
+
+spec fn are_final(
+  cells: [SettingId?],
+  settings: [Setting],
+  history: [Applied],
+  declaration: Declaration,
+  variable: Int,
+) -> Bool {
+  opaque
+  every offset, held in cells {
+    is_final(held, settings, history, declaration, variable, offset)
+  }
+}
+
+spec fn Overwrite.is_right(self, history: [Applied]) -> Bool {
+  applied = history.get(@later) else return false
+  before = history[..@later]
+  @earlier < @later
+    and @element_count == applied.taken_count(before, @earlier)
+    and @first_offset < applied.offsets().size
+    and applied.takes(before, @earlier, @first_offset)
+    and every offset in 0..@first_offset { not applied.takes(before, @earlier, offset) }
+}
+
+spec fn are_overwrites_of(overwrites: [Overwrite], history: [Applied]) -> Bool {
+  opaque
+
+  (every overwrite in overwrites { overwrite.is_right(history) })
+    and (every later, applied in history {
+      every earlier in 0..later {
+        if applied.taken_count(history[..later], earlier) > 0 {
+          any overwrite in overwrites { overwrite.earlier == earlier and overwrite.later == later }
+        }
+      }
+    })
+    and every at in 1..overwrites.size { overwrites[at - 1].is_before(overwrites[at]) }
+}
+
+spec fn Overwrite.is_before(self, other: Overwrite) -> Bool {
+  @later < other.later or (@later == other.later and @earlier < other.earlier)
+}
+
+spec fn are_counts_of(assignments: [Assignment], history: [Applied]) -> Bool {
+  opaque
+
+  assignments.size == history.size and every at, applied in history {
+    assignments[at].set_count == applied.set_count()
+      and assignments[at].kept_count == applied.kept_count(history, at)
+  }
+}
+
+// The assignment that an element has its value from, if any.
+spec fn owner(cells: [SettingId?], settings: [Setting], offset: Int) -> Size? {
+  id = try try cells.get(offset)
+  settings.get(id)?.assignment
+}
+
+spec fn pieces_with(all: [Piece], shape: [Bounds], offset: Int) -> Int {
+  all.count(piece => fills(shape, piece.axes, offset))
+}
+
+// It's inside the array, and all its elements have their values from its assignment.
+spec fn Piece.is_owned(self, shape: [Bounds], cells: [SettingId?], settings: [Setting]) -> Bool {
+  opaque
+
+  all_fit(shape, @axes) and every offset in 0..cells.size {
+    if fills(shape, @axes, offset) { owner(cells, settings, offset) == @assignment }
+  }
+}
+
+// Each is the value of the element in its slot.
+spec fn are_values_of(
+  values: [Value],
+  shape: [Bounds],
+  axes: [Steps],
+  cells: [SettingId?],
+  settings: [Setting],
+) -> Bool {
+  every slot, value in values {
+    cells.get(array_order(shape, slot_indexes(axes, slot))) is some(some(id))
+      and id < settings.size
+      and identical(settings[id].value, value)
+  }
+}
