@@ -177,6 +177,23 @@ test "a long list is wrapped, and still reads back" {
   expect again.settings().map(each => each.value) == reading.settings().map(each => each.value)
 }
 
+test "a line is wrapped only between values, and only if its comma wouldn't fit" {
+  paths = [declare("p", :character(99), [(1, 3)])]
+  size = each(60..90)
+  first = "'{"x".repeat(size)}'"
+  lines = parse("&g p = {first} 'y' 'a long one' /", paths).compact().utf8_lossy().lines()
+  both = " p = {first}, 'y',"
+  expect lines[1] == if both.size <= 80 { both } else { " p = {first}," }
+}
+
+test "an array of Fortran's highest rank is read and written" {
+  deep = [declare("a", :integer32, List.filled(15, (i32(0), i32(1))))]
+  inner = ":,".repeat(14)
+  reading = parse("&g a = 32768*1\na({inner}1) = 16384*2 /", deep)
+  expect reading.compact().utf8_lossy().lines()[1..3]
+    == [" a({inner}0) = 16384*1  ! line 1, col 4", " a({inner}1) = 16384*2  ! line 2, col 1"]
+}
+
 test "a string of any bytes survives the compact text" (bytes: List<u8>) {
   title = [declare("title", :character(bytes.size), [])]
   reading = parse(concat([`&g title = "`, bytes.replace(`"`, `""`), `" /`]), title)

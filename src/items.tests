@@ -19,6 +19,10 @@ test "commas, blanks and line ends separate values" {
   expect parsed("1,2 3\n4 , 5\r\n, 6, ! seven, eight\n 9,/ 10") == "1*1 1*2 1*3 1*4 1*5 1*6 1*9"
 }
 
+test "a comment or the group's end may touch a value" {
+  expect parsed(each("1!2", "1/2", "1&end", "1$")) == "1*1"
+}
+
 test "a slot is empty if nothing comes before its comma" {
   expect parsed(", 1,, 2, ! none\n , 3") == "1* 1*1 1* 1*2 1* 1*3"
   expect parsed("/") == ""

@@ -30,6 +30,10 @@ test "titles, banners and comments in any encoding are skipped" {
   expect outline("") == ""
 }
 
+test "a name may have digits and underscores, and a comment may touch its subscript" {
+  expect outline("&run_2 n_levels9(1! lowest\n) = 1 /") == "&run_2 n_levels9:1"
+}
+
 test "subscripts" {
   var scanner = Scanner(" ( -1 , :, 2: , :+3, 9 : 1 : -2, ::2)")
   expect parse_subscripts(edit scanner).map(placed => placed.subscript) == [

@@ -10,7 +10,7 @@ test "integers are read up to the ends of their type" {
 }
 
 test "a real may have any of Fortran's exponents" {
-  word = each("1500", "1500.", "+1.5e3", "1.5D3", ".15d+4", "1.5q3", "1.5+3", "15000.-1")
+  word = each("1500", "1500.", "+1.5e3", "1.5D3", ".15d+4", "1.5q3", "1.5Q3", "1.5+3", "15000.-1")
   expect read_word(:real64, word) == :real(1500.0)
 }
 
