@@ -22,6 +22,7 @@ pub fn next_group(edit scanner: Scanner) -> Name? fails Refusal {
 
   loop {
     decreases scanner.rest.size
+    invariant scanner.rest.size <= old scanner.rest.size
 
     scanner.skip_blanks()
     if scanner.rest.is_empty() { return none }
@@ -59,6 +60,9 @@ pub fn next_statement(edit scanner: Scanner, group: Name) -> Statement? fails Re
 fn accept_group_mark(edit scanner: Scanner) -> Bool { scanner.accept('&') or scanner.accept('$') }
 
 fn accept_group_end(edit scanner: Scanner, group: Name) -> Bool fails Refusal {
+  claim scanner.rest.size <= old scanner.rest.size
+  claim if succeeds and result { scanner.rest.size < old scanner.rest.size }
+
   if scanner.rest.is_empty() {
     fail Refusal(:bad_syntax, group.position, "group {group.text} is never closed")
   }
@@ -80,6 +84,8 @@ fn accept_group_end(edit scanner: Scanner, group: Name) -> Bool fails Refusal {
 
 // In `dt = 1/3` the slash ends the group. Skipping the rest of that line would silently make dt 1.
 fn finish_closing_line(edit scanner: Scanner) fails Refusal {
+  claim scanner.rest.size <= old scanner.rest.size
+
   line = scanner.position.line
   scanner.skip_blanks()
   while scanner.position.line == line and is_at_end_mark(scanner) {
@@ -113,6 +119,8 @@ fn has_assignment(line: [u8]) -> Bool {
 }
 
 fn parse_subscripts(edit scanner: Scanner) -> List<PlacedSubscript> fails Refusal {
+  claim scanner.rest.size <= old scanner.rest.size
+
   scanner.skip_blanks()
   if not scanner.accept('(') { return [] }
 
