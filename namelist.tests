@@ -166,6 +166,13 @@ test "the compact text keeps an empty group, and adds none" {
   expect compact("! nothing") == ""
 }
 
+test "two strides over ten years of hours leave a short compact text" {
+  hours = [declare("q", :integer32, [(1, 87600)])]
+  reading = parse("&g q = 87600*0 q(::7) = 12515*1 q(::24) = 3650*2 /", hours)
+  line_count = reading.compact().lines().size
+  expect line_count <= 7 * 24
+}
+
 test "a long list is wrapped, and still reads back" {
   levels = [declare("levels", :real64, [(1, 100)])]
   numbers = List.filled_by(100, level => "{level}.25").join(" ")
