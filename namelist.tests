@@ -1,3 +1,4 @@
+import random
 import ./src/shape { Bounds }
 import ./src/value { Type }
 
@@ -171,6 +172,26 @@ test "two strides over ten years of hours leave a short compact text" {
   reading = parse("&g q = 87600*0 q(::7) = 12515*1 q(::24) = 3650*2 /", hours)
   line_count = reading.compact().lines().size
   expect line_count <= 7 * 24
+}
+
+test "a pattern that repeats takes at most a slice for each index of its period" (seed: u64) {
+  var rng = random.new(seed)
+  period = 2 + rng.below(150)
+  repeats = 100
+  long = (i32(1), i32(period * repeats))
+  is_first = rng.below(2) == 0
+  series = [declare("q", :integer32, if is_first { [long, (1, 1)] } else { [(1, 1), long] })]
+
+  var text = "&g q = {period * repeats}*0"
+  for _ in 0..rng.below(period) {
+    triplet = "{1 + rng.below(period)}::{period}"
+    subscripts = if is_first { "{triplet}, 1" } else { "1, {triplet}" }
+    text.add(" q({subscripts}) = {repeats}*1")
+  }
+
+  // Each end of the array may cut a block short, which takes a slice of its own.
+  slice_count = parse(parse("{text} /", series).compact(), series).assignments().size
+  expect slice_count <= period + 2
 }
 
 test "a long list is wrapped, and still reads back" {
