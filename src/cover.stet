@@ -227,11 +227,20 @@ fn block_starts(indexes: [Int]) -> Map<Int, List<Int>> {
   starts
 }
 
-// Trying every stride would take quadratic time. A pattern with more blocks than this in each of
-// its periods is still covered, but by more slices.
-const strides_to_try = 16
+// The strides to this many of the next numbers are always tried.
+const near_strides = 16
 
-// Splits rising numbers into evenly spaced sets, always taking the longest from the lowest one
+// A farther stride has to give a set of this size. A smaller one may line up by chance, and taking
+// it would break up the long sets that it crosses.
+const least_far_count = 16
+
+// Trying every stride for every set would take quadratic time. A pattern that repeats needs few
+// sets but far strides, so the search starts wide, and narrows as the sets pile up.
+fn far_strides(number_count: Size, set_count: Size) -> Size {
+  min(4 * number_count / (set_count + 1), number_count)
+}
+
+// Splits rising numbers into evenly spaced sets, always taking a long one from the lowest number
 // left.
 fn evenly_spaced(numbers: [Int]) -> List<Steps> {
   proved require are_indexes(numbers)
@@ -248,7 +257,10 @@ fn evenly_spaced(numbers: [Int]) -> List<Steps> {
 
     if not left.has(first) { continue }
 
-    longest = longest_from(first, numbers[at + 1..].first_items(strides_to_try), left)
+    later = numbers[at + 1..]
+    near = longest_from(first, later.first_items(near_strides), left)
+    far = longest_from(first, later.first_items(far_strides(numbers.size, sets.size)), left)
+    longest = if far.count >= max(near.count, least_far_count) { far } else { near }
     prove longest.index(0) == first
     remove_all(edit left, longest)
     sets.push(longest)
@@ -268,6 +280,11 @@ fn longest_from(first: Int, seconds: [Int], left: Set<Int>) -> Steps {
   var longest = Steps { first, stride: 1, count: 1 }
   for second in seconds {
     stride = second - first
+
+    // A longer set would need this number, and that one lookup rules out most strides.
+    needed = i32.of(i128(first) + i128(longest.count) * i128(stride)) else continue
+    if not left.has(Int(needed)) { continue }
+
     var count = 1
     while left.has(first + count * stride) {
       decreases i32.max_value() - (first + count * stride)
