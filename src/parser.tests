@@ -30,6 +30,11 @@ test "titles, banners and comments in any encoding are skipped" {
   expect outline("") == ""
 }
 
+test "an assignment outside any group is refused, whatever comes before its `=`" {
+  gap = each("\n", " ! seconds\n\n ", "\u{a0}")
+  expect complaint("&g /\n dt{gap}= 450\n/") == "2:2 this assignment is outside any group"
+}
+
 test "a name may have digits and underscores, and a comment may touch its subscript" {
   expect outline("&run_2 n_levels9(1! lowest\n) = 1 /") == "&run_2 n_levels9:1"
 }
