@@ -1,8 +1,7 @@
 // Compares the library with a slow model of SPEC.md's rules, on generated texts. The model keeps
 // elements by their indexes, and lists every element of a slice.
 
-import random
-import ./samples { Sample, draw_sample }
+import ./samples { Sample, samples }
 import /namelist { Assignment, Overwrite, Reading, Setting, parse }
 import /src/refusal { Position, Problem }
 import /src/shape { Bounds }
@@ -140,11 +139,6 @@ fn held_in(reading: Reading, sample: Sample) -> Map<(Size, Element), Setting> {
   }
 
   held
-}
-
-fn samples(seed: u64, count: Size = 10) -> List<Sample> {
-  var rng = random.new(seed)
-  List.filled_by(count, _ => draw_sample(edit rng))
 }
 
 test "values, positions, overwrites and refusals agree with the model" (seed: u64) {

@@ -16,7 +16,12 @@ pub data Sample {
   assignments: List<Written> = [],
 }
 
-pub fn draw_sample(edit rng: Rng) -> Sample {
+pub fn samples(seed: u64, count: Size = 10) -> List<Sample> {
+  var rng = random.new(seed)
+  List.filled_by(count, _ => draw_sample(edit rng))
+}
+
+fn draw_sample(edit rng: Rng) -> Sample {
   // Two groups have a variable `a`, and `t` is also a logical value.
   names = [("g", "a"), ("Out", "A"), ("G", "t"), ("out", "b%c")]
   var sample = Sample { declared: [] }
