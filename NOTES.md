@@ -26,7 +26,8 @@ SPEC.md is silent on these, so each has an answer for now.
 - A number that's too large for its type is refused. A real that's too small rounds, possibly to zero.
 - A logical is `T`, `F`, `true` or `false`, with or without dots. Other words that start with T or F
   are refused.
-- Prose between groups is skipped, but a line there that looks like an assignment is refused.
+- Prose between groups is skipped, but a line there that looks like an assignment is refused, even if
+  its `=` is on a later line.
 - On the line that ends a group, only a comment or another group may follow, so `dt = 1/3` is refused.
 - A lone `&` in a group is refused. It neither continues a line nor ends the group.
 - Setting an element again counts as an overwrite even if its value stays the same.

@@ -12,6 +12,7 @@ pub data PlacedSubscript { subscript: Subscript, position: Position }
 // `name(subscripts) = items`
 pub data Statement { name: Name, subscripts: List<PlacedSubscript>, items: List<Item> }
 
+const prose_ends = ascii_set("\n!")
 const index_ends = ascii_set_where(c => c is ' ' | 9..=13 | '!' | ',' | ':' | ')')
 
 // Moves past the next `&name` or `$name`. Returns none at the end of the text.
@@ -31,9 +32,8 @@ pub fn next_group(edit scanner: Scanner) -> Name? fails Refusal {
     if accept_group_mark(edit scanner) {
       text = scanner.name() else fail scanner.expected("a group's name")
       if text != "end" { return Name { text, position } }  // Some files have both `/` and `&end`.
-    } else if has_assignment(scanner.word("\n")) {
-      // Fortran skips all text between groups, but this line's author expects it to have an effect.
-      fail Refusal(:bad_syntax, position, "this assignment is outside any group")
+    } else {
+      skip_prose(edit scanner)
     }
   }
 }
@@ -105,17 +105,31 @@ fn is_at_end_mark(scanner: Scanner) -> Bool {
   accept_group_mark(edit ahead) and ahead.name() == "end"
 }
 
-// Whether a line has a name or a subscript followed by one `=`. A banner like `== Grid ==` doesn't.
-fn has_assignment(line: [u8]) -> Bool {
-  (code, _) = line.cut('!')
-  for at, byte in code {
-    if byte != '=' or code.get(at + 1) == '=' { continue }
-    if code[..at].trim_end().last() is some(last) and (name_bytes.has(last) or last == ')') {
-      return true
+// Moves past a line that's outside any group.
+fn skip_prose(edit scanner: Scanner) fails Refusal {
+  claim scanner.rest.size <= old scanner.rest.size - old scanner.rest.find_in_or_end(prose_ends)
+
+  position = scanner.position
+  line = scanner.word(prose_ends)
+  scanner.skip_blanks()
+
+  // Fortran skips all text between groups, but an assignment's author expects it to have an effect.
+  // As in a group, its `=` may be on a later line.
+  for at in 1..=line.size {
+    after = if at < line.size { line[at..] } else { scanner.rest }
+    if is_assignment(line[..at], after) {
+      fail Refusal(:bad_syntax, position, "this assignment is outside any group")
     }
   }
+}
 
-  false
+// Whether a name or a subscript is followed by one `=`, which isn't so in a banner like
+// `== Grid ==`. A byte that isn't ASCII may be a no-break space after a name.
+fn is_assignment(before: [u8], after: [u8]) -> Bool {
+  after.starts_with("=")
+    and not after.starts_with("==")
+    and before.trim_end().last() is some(last)
+    and (name_bytes.has(last) or last == ')' or last >= 0x80)
 }
 
 fn parse_subscripts(edit scanner: Scanner) -> List<PlacedSubscript> fails Refusal {

@@ -27,6 +27,7 @@ test "groups may be marked in the old ways too" {
 test "titles, banners and comments in any encoding are skipped" {
   expect outline("== Grid ==\nR&D run ! a = 1\n&g a=1 / ! b = 2\nThe end") == "&g a:1"
   expect outline(concat([[0xef, 0xbb, 0xbf], "&g a=1 ! 20", [0xb0], "C\n/"])) == "&g a:1"
+  expect outline("Grid\n====\n=-=-=-=\nUse dt <= 600, and n >= 2\n&g /") == "&g"
   expect outline("") == ""
 }
 
