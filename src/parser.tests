@@ -36,6 +36,12 @@ test "an assignment outside any group is refused, whatever comes before its `=`"
   expect complaint("&g /\n dt{gap}= 450\n/") == "2:2 this assignment is outside any group"
 }
 
+test "UTF-16 is refused, but zero bytes that only pad the text aren't" {
+  wide = "&g\n a = 1\n/\n".bytes.flat_map(byte => concat([[byte], [0]]))
+  expect outline(concat([[0xff, 0xfe], wide])) fails Refusal { problem: :bad_syntax, .. }
+  expect outline(concat(["&g a = 1 /\nThe end", [0, 0]])) == "&g a:1"
+}
+
 test "a name may have digits and underscores, and a comment may touch its subscript" {
   expect outline("&run_2 n_levels9(1! lowest\n) = 1 /") == "&run_2 n_levels9:1"
 }
