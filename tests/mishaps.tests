@@ -13,3 +13,21 @@ test "an assignment that has lost its group is refused" (seed: u64, is_pasted: B
     expect parse(text, sample.declared) fails Refusal { problem: :bad_syntax, .. }
   }
 }
+
+// Encodes a text as UTF-16 or UTF-32. The samples have no character that needs a surrogate pair.
+fn widened(text: Str, width: Size, is_big_endian: Bool) -> List<u8> {
+  text.char_list().flat_map(char => {
+    unit = copy u32(Int(char)).le_bytes()[..width]
+    if is_big_endian { unit.reversed() } else { unit }
+  })
+}
+
+test "a text in a wide encoding is refused" (seed: u64) {
+  sample = samples(seed, 1)[0]
+  for start in ["", "\u{feff}", "Title\n", "! Title\n"] {
+    for (width, is_big_endian) in [(2, false), (2, true), (4, false), (4, true)] {
+      text = widened(start + sample.text, width, is_big_endian)
+      expect parse(text, sample.declared) fails Refusal { problem: :bad_syntax, .. }
+    }
+  }
+}
