@@ -13,6 +13,7 @@ pub data PlacedSubscript { subscript: Subscript, position: Position }
 pub data Statement { name: Name, subscripts: List<PlacedSubscript>, items: List<Item> }
 
 const prose_ends = ascii_set("\n!")
+const padding = ascii_set_where(c => c is 0 | ' ' | 9..=13)
 const index_ends = ascii_set_where(c => c is ' ' | 9..=13 | '!' | ',' | ':' | ')')
 
 // Moves past the next `&name` or `$name`. Returns none at the end of the text.
@@ -112,6 +113,11 @@ fn skip_prose(edit scanner: Scanner) fails Refusal {
   position = scanner.position
   line = scanner.word(prose_ends)
   scanner.skip_blanks()
+
+  // In UTF-16 and UTF-32 every line has zero bytes, so whole groups would pass for prose.
+  if line.trim_end_chars(padding).has(0) {
+    fail Refusal(:bad_syntax, position, "this line has a zero byte, so the text may be UTF-16")
+  }
 
   // Fortran skips all text between groups, but an assignment's author expects it to have an effect.
   // As in a group, its `=` may be on a later line.
