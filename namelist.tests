@@ -75,6 +75,12 @@ test "each element has the line of its own value, and its assignment" {
   expect parse(text, declared).assignments().map(each => each.position.line) == [2, 4]
 }
 
+test "a carriage return alone ends a line, and so a comment" {
+  text = "! Levels\r&g\r a = 1, ! lowest\r 2\r/\r"
+  expect values(text) == "1 2 . . . ."
+  expect show(text, 0, setting => "{setting.position.line}") == "3 4 . . . ."
+}
+
 test "each overwritten assignment is reported with the one that overwrote it" {
   reading = parse("&g a = 4*1, a(2:3) = 2*1, a(5:1:-1) = 4*3, a = , , , , , 4 /", declared)
   expect reading.overwrites() == [
