@@ -1,6 +1,6 @@
 // Does to generated texts what editors and people do to files. No assignment may be lost unnoticed.
 
-import ./samples { samples }
+import ./samples { Sample, samples }
 import /namelist { parse }
 import /src/refusal { Refusal }
 
@@ -29,5 +29,20 @@ test "a text in a wide encoding is refused" (seed: u64) {
       text = widened(start + sample.text, width, is_big_endian)
       expect parse(text, sample.declared) fails Refusal { problem: :bad_syntax, .. }
     }
+  }
+}
+
+// Every value and position that a sample gives, or its refusal, if its lines end in this way.
+fn outcome(sample: Sample, line_end: Str) -> Text {
+  reading = parse(sample.text.lines().join(line_end), sample.declared) catch refusal {
+    return "{refusal}"
+  }
+
+  "{reading.settings()} {reading.assignments()} {reading.compact().utf8_lossy()}"
+}
+
+test "a text means the same however its lines end" (seed: u64) {
+  for sample in samples(seed) {
+    for line_end in ["\r\n", "\r"] { expect outcome(sample, line_end) == outcome(sample, "\n") }
   }
 }
