@@ -28,6 +28,7 @@ SPEC.md is silent on these, so each has an answer for now.
   are refused.
 - Prose between groups is skipped, but a line there that looks like an assignment is refused, even if
   its `=` is on a later line.
+- A line, and so a comment, ends at LF, CR LF or CR alone. Columns don't count a byte order mark.
 - UTF-16 and UTF-32 are refused, as is any prose with a zero byte before the end of its line.
 - On the line that ends a group, only a comment or another group may follow, so `dt = 1/3` is refused.
 - A lone `&` in a group is refused. It neither continues a line nor ends the group.

@@ -12,7 +12,7 @@ pub data PlacedSubscript { subscript: Subscript, position: Position }
 // `name(subscripts) = items`
 pub data Statement { name: Name, subscripts: List<PlacedSubscript>, items: List<Item> }
 
-const prose_ends = ascii_set("\n!")
+const prose_ends = ascii_set("\r\n!")
 const padding = ascii_set_where(c => c is 0 | ' ' | 9..=13)
 const index_ends = ascii_set_where(c => c is ' ' | 9..=13 | '!' | ',' | ':' | ')')
 

@@ -4,6 +4,7 @@
 import ./refusal { Position, Refusal }
 
 const blanks = ascii_set_where(c => c is ' ' | 9..=13)
+const line_ends = ascii_set("\r\n")
 pub const name_bytes = ascii_set_where(c => c is 'a'..='z' | 'A'..='Z' | '0'..='9' | '_' | '%')
 const byte_order_mark: [u8; 3] = [0xef, 0xbb, 0xbf]
 
@@ -19,16 +20,21 @@ pub type Scanner {
   text: ProofOnly<List<u8>>,
 }
   claim @rest.size <= @text.size <= 1 << 56 and @rest == @text[@text.size - @rest.size..]
-  claim is_after(@position, @text[..@text.size - @rest.size])
+  claim is_position_of(@position, @text, @text.size - @rest.size)
   claim every method { @text == old @text and @rest.size <= old @rest.size }
 
-// Whether this is the position of what follows some text.
-spec fn is_after(position: Position, before: [u8]) -> Bool {
-  line_start = before.size - (position.column - 1)
-  position.line == 1 + before.count(byte => byte == '\n')
-    and 0 <= line_start <= before.size
-    and (line_start == 0 or before[line_start - 1] == '\n')
-    and every byte in before[line_start..] { byte != '\n' }
+// Whether this byte is the last of an LF, a CR LF or a CR alone.
+spec fn ends_line(text: [u8], at: Int) -> Bool {
+  text.get(at) == '\n' or (text.get(at) == '\r' and text.get(at + 1) != '\n')
+}
+
+// Whether this is the position of an offset in a text.
+spec fn is_position_of(position: Position, text: [u8], offset: Int) -> Bool {
+  line_start = offset - (position.column - 1)
+  position.line == 1 + range_list(0, offset).count(at => ends_line(text, at))
+    and 0 <= line_start <= offset
+    and (line_start == 0 or ends_line(text, line_start - 1))
+    and every at in line_start..offset { not ends_line(text, at) }
 }
 
 pub fn Scanner.new(text: [u8]) -> Scanner {
@@ -44,9 +50,9 @@ pub fn Scanner.advance(edit self, count: Size) {
   claim @rest.size == old @rest.size - count
 
   for at, byte in @rest[..count] {
-    invariant is_after(@position, @text[..@text.size - @rest.size + at])
+    invariant is_position_of(@position, @text, @text.size - @rest.size + at)
 
-    if byte == '\n' {
+    if byte == '\n' or (byte == '\r' and @rest.get(at + 1) != '\n') {
       @position = Position { line: @position.line + 1, column: 1 }
     } else {
       @position.column += 1
@@ -71,7 +77,7 @@ pub fn Scanner.skip_blanks(edit self) {
   loop {
     @advance(@rest.skip(0, blanks))
     if not @accept('!') { return }
-    @advance(@rest.find_or_end('\n'))
+    @advance(@rest.find_in_or_end(line_ends))
   }
 }
 
@@ -103,7 +109,7 @@ pub fn Scanner.string(edit self) -> List<u8>? fails Refusal {
   var string = List<u8>()
   loop {
     size = @rest.find(quote) else fail Refusal(:bad_syntax, start, "this string is never closed")
-    string.append(@rest[..size].filter(byte => byte is not '\r' | '\n'))
+    string.append(@rest[..size].filter(byte => not line_ends.has(byte)))
     @advance(size + 1)
     if not @accept(quote) { return string }
     string.push(quote)

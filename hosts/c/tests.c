@@ -134,8 +134,10 @@ static bool is_in_text(namelist_Position position, namelist_Bytes text) {
   int64_t line = 1, column = 1;
   for (size_t at = 0; line != position.line || column != position.column; at++) {
     if (at == text.size) return false;
-    column = text.data[at] == '\n' ? 1 : column + 1;
-    line += text.data[at] == '\n';
+    bool is_before_lf = at + 1 < text.size && text.data[at + 1] == '\n';
+    bool ends_line = text.data[at] == '\n' || (text.data[at] == '\r' && !is_before_lf);
+    column = ends_line ? 1 : column + 1;
+    line += ends_line;
   }
 
   return true;
