@@ -16,5 +16,12 @@ echo '&physics drag(:, 1) = 2*0.1, 2*0.2 /' | dist/launcher > dist/refused.out 2
 test "$status" = 1
 echo 'line 1, col 30: too many values: this assignment to drag has room for 3' | diff - dist/refused.out
 
+# Prints what the launcher reports as the value of a real.
+reported() {
+  echo "&physics drag = $1 /" | dist/launcher | awk 'NR == 1 { print $3 }'
+}
+
+test "$(reported 0.30000000000000004)" = 0.30000000000000004
+
 compile tests
 dist/tests
