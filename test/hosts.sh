@@ -23,5 +23,10 @@ reported() {
 
 test "$(reported 0.30000000000000004)" = 0.30000000000000004
 
+# Whatever its size, a reported real is the same double as the one that was given.
+awk 'BEGIN { for (power = -300; power <= 300; power += 3) printf "%.17g\n", sin(power) * 10 ^ power }' |
+  while read -r given; do echo "$given $(reported "$given")"; done |
+  awk 'NF != 2 || $1 + 0 != $2 + 0 { print $1, "was reported as", $2; bad = 1 } END { exit bad || NR == 0 }'
+
 compile tests
 dist/tests
