@@ -44,11 +44,28 @@ static uint8_t *read_input(size_t *size) {
   return NULL;
 }
 
+// Fifteen digits show 0.1 as it was written, but some doubles need up to seventeen.
+static void print_real(double number) {
+  char text[32];
+  for (int digits = 15; digits <= 17; digits++) {
+    snprintf(text, sizeof text, "%.*g", digits, number);
+    if (strtod(text, NULL) == number) break;
+  }
+
+  fputs(text, stdout);
+}
+
 static void print_value(const namelist_Value *value) {
   switch (value->kind) {
   case namelist_Value_integer: printf("%" PRId64, value->integer); break;
-  case namelist_Value_real: printf("%.15g", value->real); break;
-  case namelist_Value_pair: printf("(%.15g,%.15g)", value->pair.re, value->pair.im); break;
+  case namelist_Value_real: print_real(value->real); break;
+  case namelist_Value_pair:
+    putchar('(');
+    print_real(value->pair.re);
+    putchar(',');
+    print_real(value->pair.im);
+    putchar(')');
+    break;
   case namelist_Value_logical: putchar(value->logical ? 'T' : 'F'); break;
   case namelist_Value_string:
     for (size_t at = 0; at < value->string.size; at++) putchar(value->string.data[at]);
