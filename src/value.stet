@@ -37,10 +37,30 @@ spec fn Type.holds(self, value: Value) -> Bool {
   }
 }
 
+spec fn is_unpadded(string: [u8], written: [u8]) -> Bool {
+  written.starts_with(string)
+    and string.last() != ' '
+    and every at in string.size..written.size { written[at] == ' ' }
+}
+
 pub fn Type.read(self, literal: Literal) -> Value fails BadValue {
   claim if succeeds { @holds(result) }
   claim if succeeds and result is :integer(number) {
     literal is :bare(word) and parsed_int(word) == number
+  }
+
+  // An integer or a string that its variable can hold is never refused, and a string loses only
+  // its trailing blanks.
+  claim if literal is :bare(word) and parsed_int(word) is some(number) {
+    if Int.min_value() <= number <= Int.max_value() and @holds(:integer(number)) { succeeds }
+  }
+
+  claim if self is :character(length) and literal is :quoted(written) {
+    succeeds == every at in length..written.size { written[at] == ' ' }
+  }
+
+  claim if succeeds and result is :string(string) {
+    literal is :quoted(written) and is_unpadded(string, written)
   }
 
   match (self, literal) {
@@ -141,8 +161,8 @@ fn read_logical(word: [u8]) -> Bool fails BadValue {
 
 // Fortran would cut a long string short, which could turn one path into another.
 fn read_string(string: [u8], length: Size) -> List<u8> fails BadValue {
-  claim if succeeds { result.size <= length and string.starts_with(result) }
-  claim if succeeds { string[result.size..].all(byte => byte == ' ') }
+  claim succeeds == every at in length..string.size { string[at] == ' ' }
+  claim if succeeds { result.size <= length and is_unpadded(result, string) }
 
   last = string.find_last_where(byte => byte != ' ') else return []
   if last >= length { fail :too_long }
