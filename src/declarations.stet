@@ -23,6 +23,7 @@ pub type Variables {
   groups: Map<Text, Map<Text, Size>>,
 }
   claim is_index_of(@groups, @declarations)
+  claim every _, members in @groups { not members.is_empty() }
   claim every declaration in @declarations { is_countable(declaration.shape) }
 
 pub spec fn Declaration.is_named(self, group: Text, name: Text) -> Bool {
@@ -41,7 +42,21 @@ spec fn is_index_of(groups: Map<Text, Map<Text, Size>>, declarations: [Declarati
     }
 }
 
+// Each has good names and elements that can be numbered, and repeats none before it.
+spec fn are_acceptable(declarations: [Declaration]) -> Bool {
+  every at, declaration in declarations {
+    group = declaration.group.lower_ascii()
+    name = declaration.name.lower_ascii()
+    is_name(group)
+      and group != "end"
+      and is_name(name)
+      and is_countable(declaration.shape)
+      and every earlier in 0..at { not declarations[earlier].is_named(group, name) }
+  }
+}
+
 pub fn Variables.new(declarations: [Declaration]) -> Variables fails Refusal {
+  claim succeeds == are_acceptable(declarations)
   claim if succeeds { result.declarations == declarations }
 
   var groups = Map<Text, Map<Text, Size>>()
@@ -67,6 +82,10 @@ pub fn Variables.new(declarations: [Declaration]) -> Variables fails Refusal {
 pub spec fn Variables.has_group(self, group: Text) -> Bool { @groups.has(group) }
 
 pub fn Variables.check_group(self, group: Name) fails Refusal {
+  claim succeeds
+    == any declaration in @declarations { declaration.group.lower_ascii() == group.text }
+  claim if fails refusal { refusal.is_for(:unknown_group, group.position) }
+
   if not @groups.has(group.text) {
     fail Refusal(:unknown_group, group.position, "there is no group {group.text}")
   }
