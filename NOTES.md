@@ -8,6 +8,14 @@ SPEC.md is silent on these, so each has an answer for now.
   most Fortran compilers allow. `a(3:3) = 1, 2` is refused.
 - **What happens to a group that the launcher didn't declare?** It's refused. Fortran would skip it,
   but then a misspelled group would be lost, and the compact text wouldn't be equivalent.
+- **May the compact text set an element more than once?** No, so that each element has one line to
+  look at. But six coprime strides over 1.9 million elements turn 115 bytes into 13 MB. If later
+  slices could overwrite earlier ones, it would need no more slices than the text has assignments.
+- **Are bare values on the lines after a group's end an error?** No, they're skipped, as in Fortran,
+  where other data may follow a group. So a stray `/` or `$` at the end of a line drops the rest of
+  a list, unless another assignment follows. Refusing them would refuse files that have such data.
+- **Is there a highest rank?** No. A declared rank of 10,000 works, but one of 100,000 overflows an
+  8 MB stack and aborts the launcher. Any rank over Fortran's 15 could be refused instead.
 
 ## Rules that always hold
 1. My values fill an array, or a slice of it, with the first index changing fastest.
