@@ -307,6 +307,8 @@ fn remove_all(edit left: Set<Int>, steps: Steps) {
 
   for step in 0..steps.count {
     invariant every n in left { (old left).has(n) }
+
+    // Only the set's own numbers are removed.
     invariant every n in old left { left.has(n) or steps.has(n) }
 
     _ = left.swap_remove(steps.at(step))
