@@ -35,7 +35,7 @@ fn draw_sample(edit rng: Rng) -> Sample {
   sample
 }
 
-fn one_of<T: Copy>(edit rng: Rng, choices: [T]) -> T { choices[rng.below(choices.size)] }
+pub fn one_of<T: Copy>(edit rng: Rng, choices: [T]) -> T { choices[rng.below(choices.size)] }
 
 fn draw_bounds(edit rng: Rng) -> Bounds {
   last = if rng.below(8) == 0 { rng.below(12) } else { rng.below(4) }

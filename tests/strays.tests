@@ -1,0 +1,132 @@
+// Draws lines from the parts that a list has, and puts them before, between and after generated
+// groups. One that has nothing but values is refused, and any other changes nothing.
+
+import random { Rng }
+import ./samples { Sample, one_of, samples }
+import /namelist { parse }
+import /src/refusal { Position, Refusal }
+
+const values: List<Text> = [
+  "3",
+  "-07",
+  "99999999999999999999",
+  "1.",
+  ".5",
+  "1.5+3",
+  "-1d999",
+  "1Q-999",
+  "Inf",
+  "nan",
+  "T",
+  "f",
+  ".false.",
+  "True",
+  "(1,2)",
+  "( 1d999 ,\t-inf )",
+  "''",
+  "'a!b'",
+  "'it''s é'",
+  `"it's 1/3, & $end"`,
+]
+
+// No group takes any of these for a value, though most come close.
+const other_words: List<Text> = [
+  "levels",
+  "tt",
+  "-",
+  ".",
+  "1.2.3",
+  "1e",
+  "1e999x",
+  "08/01/2027",
+  "1:3",
+  "0*1",
+  "*1",
+  "2*2*1",
+  "(1)",
+  "(1,2,3)",
+  "(T,F)",
+  "(1d999,x)",
+  "(1,2)3",
+  "'a'b",
+  "3;",
+  "3&",
+  "3$ending",
+  "/ /",
+  "\u{feff}3",
+]
+
+const empty_slots: List<Text> = [",", "2*"]
+const separators: List<Text> = [" ", ",", " , ", "\t"]
+const end_marks: List<Text> = ["", "", "/", " /", "$", " $end", "&END"]
+const comments: List<Text> = ["", " ", "! more", " ! it's a = 1 /"]
+
+fn draw_value(edit rng: Rng) -> Text {
+  one_of(edit rng, ["", "", "1*", "12*"]) + one_of(edit rng, values)
+}
+
+fn draw_slots(edit rng: Rng) -> List<Text> {
+  List.filled_by(rng.below(3), _ => one_of(edit rng, empty_slots))
+}
+
+fn draw_list(edit rng: Rng) -> List<Text> {
+  draw_slots(edit rng) + List.filled_by(1 + rng.below(3), _ => draw_value(edit rng))
+}
+
+// Writes the parts in any order, and then perhaps a mark that ends a group, and a comment.
+fn draw_line(edit rng: Rng, take parts: List<Text>) -> Text {
+  var shuffled = parts
+  rng.shuffle(edit shuffled)
+  list = shuffled.join(one_of(edit rng, separators))
+  list + one_of(edit rng, end_marks) + one_of(edit rng, comments)
+}
+
+// A place for a line, outside the groups of a text that's accepted.
+data Gap { sample: Sample, before: Text, after: Text, line_end: Text }
+
+fn draw_gaps(edit rng: Rng, seed: u64) -> List<Gap> {
+  var gaps = List<Gap>()
+  for sample in samples(seed) {
+    _ = parse(sample.text, sample.declared) catch _ { continue }
+    before = one_of(edit rng, ["", "{sample.text}\n", "{sample.text}\n&end\n"])
+    after = one_of(edit rng, ["", "\n{sample.text}"])
+    gaps.push(Gap { sample, before, after, line_end: one_of(edit rng, ["\n", "\r\n", "\r"]) })
+  }
+
+  gaps
+}
+
+// The compact text, which has every value and its line, if this line is in the gap.
+fn Gap.read_with(self, line: Str) -> List<u8> {
+  text = "{@before}{line}{@after}".lines().join(@line_end)
+  parse(text, @sample.declared).compact()
+}
+
+test "a line of nothing but values is refused where it starts" (seed: u64) {
+  var rng = random.new(seed)
+  for gap in draw_gaps(edit rng, seed) {
+    indent = one_of(edit rng, ["", "  ", "\t\u{c}"])
+    line = indent + draw_line(edit rng, draw_list(edit rng))
+    start = Position { line: gap.before.count("\n") + 1, column: indent.size + 1 }
+    expect gap.read_with(line) fails refusal
+      and refusal == Refusal(:bad_syntax, start, "these values are outside any group")
+  }
+}
+
+test "a line that mixes values with another word is skipped" (seed: u64) {
+  var rng = random.new(seed)
+  for gap in draw_gaps(edit rng, seed) {
+    parts = draw_list(edit rng) + [one_of(edit rng, other_words)]
+
+    // A byte order mark that starts the text isn't part of its first line.
+    expect gap.read_with(" " + draw_line(edit rng, parts)) == gap.read_with("")
+  }
+}
+
+test "a line of nothing but empty slots is skipped" (seed: u64) {
+  var rng = random.new(seed)
+  for gap in draw_gaps(edit rng, seed) {
+    line = draw_line(edit rng, draw_slots(edit rng) + [one_of(edit rng, empty_slots)])
+    expect gap.read_with(line) == gap.read_with("")
+  }
+}
