@@ -11,9 +11,6 @@ SPEC.md is silent on these, so each has an answer for now.
 - **May the compact text set an element more than once?** No, so that each element has one line to
   look at. But six coprime strides over 1.9 million elements turn 115 bytes into 13 MB. If later
   slices could overwrite earlier ones, it would need no more slices than the text has assignments.
-- **Are bare values on the lines after a group's end an error?** No, they're skipped, as in Fortran,
-  where other data may follow a group. So a stray `/` or `$` at the end of a line drops the rest of
-  a list, unless another assignment follows. Refusing them would refuse files that have such data.
 - **Is there a highest rank?** No. A declared rank of 10,000 works, but one of 100,000 overflows an
   8 MB stack and aborts the launcher. Any rank over Fortran's 15 could be refused instead.
 
@@ -25,6 +22,7 @@ SPEC.md is silent on these, so each has an answer for now.
 5. Each element names the line that its value came from, and every overwritten assignment is reported.
 6. The compact text gives exactly the values that my text did, and names the assignment behind each.
 7. No text, however damaged, crashes the launcher.
+8. If a line of values ends up outside its group, I'm told where it is.
 
 ## Other rules
 - Empty slots may go past the end of an array, since they set nothing.
@@ -35,7 +33,10 @@ SPEC.md is silent on these, so each has an answer for now.
 - A logical is `T`, `F`, `true` or `false`, with or without dots. Other words that start with T or F
   are refused.
 - Prose between groups is skipped, but a line there that looks like an assignment is refused, even if
-  its `=` is on a later line.
+  its `=` is on a later line. One that has nothing but values, such as `'dt = 1'`, is refused as values.
+- Outside a group, `Inf`, `NaN`, `T` and `true` are values too, so a title of just such a word is
+  refused. Values that follow an end mark on their line, as in `&end 3, 4`, are skipped as prose, and
+  so are those beside a no-break space, or before a zero byte that ends their line.
 - A line, and so a comment, ends at LF, CR LF or CR alone. Columns don't count a byte order mark.
 - UTF-16 and UTF-32 are refused, as is any prose with a zero byte before the end of its line.
 - On the line that ends a group, only a comment or another group may follow, so `dt = 1/3` is refused.

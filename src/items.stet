@@ -33,6 +33,24 @@ pub fn parse_items(edit scanner: Scanner) -> List<Item> fails Refusal {
   }
 }
 
+// Moves up to the end of a group, keeping nothing. Returns false if there's no value on the way, or
+// if there's anything besides values and empty slots.
+pub fn skip_values(edit scanner: Scanner) -> Bool {
+  var has_value = false
+  loop {
+    decreases scanner.rest.size
+
+    scanner.skip_blanks()
+    if is_at(scanner, group_ends) { return has_value }
+    if scanner.accept(',') { continue }
+
+    item = parse_item(edit scanner) catch _ { return false }
+    literal = item.literal else continue
+    if not literal.is_value() { return false }
+    has_value = true
+  }
+}
+
 // The end of the text ends anything.
 fn is_at(scanner: Scanner, ends: AsciiSet) -> Bool {
   next = scanner.rest.first() else return true

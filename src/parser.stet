@@ -1,8 +1,8 @@
 // Parses groups and their assignments, without knowing what the variables are.
 
-import ./items { Item, parse_items }
+import ./items { Item, parse_items, skip_values }
 import ./refusal { Position, Refusal }
-import ./scanner { Scanner, name_bytes }
+import ./scanner { Scanner, blanks, name_bytes }
 import ./section { Subscript, Triplet }
 
 // A name in lower case, and where it was written.
@@ -22,6 +22,8 @@ pub fn next_group(edit scanner: Scanner) -> Name? fails Refusal {
     if result is none { scanner.rest.is_empty() } else { scanner.rest.size < old scanner.rest.size }
   }
 
+  // What follows an `&end` on its line isn't a whole line.
+  var end_mark_line: Int? = none
   loop {
     decreases scanner.rest.size
     invariant scanner.rest.size <= old scanner.rest.size
@@ -33,6 +35,10 @@ pub fn next_group(edit scanner: Scanner) -> Name? fails Refusal {
     if accept_group_mark(edit scanner) {
       text = scanner.name() else fail scanner.expected("a group's name")
       if text != "end" { return Name { text, position } }  // Some files have both `/` and `&end`.
+      end_mark_line = position.line
+    } else if position.line != end_mark_line and is_at_line_of_values(scanner) {
+      // They may be the rest of a list whose group was ended too early.
+      fail Refusal(:bad_syntax, position, "these values are outside any group")
     } else {
       skip_prose(edit scanner)
     }
@@ -104,6 +110,18 @@ fn finish_closing_line(edit scanner: Scanner) fails Refusal {
 fn is_at_end_mark(scanner: Scanner) -> Bool {
   var ahead = copy scanner
   accept_group_mark(edit ahead) and ahead.name() == "end"
+}
+
+// Whether this line has nothing but values, then perhaps a group's end, and perhaps a comment.
+fn is_at_line_of_values(scanner: Scanner) -> Bool {
+  var line = scanner.rest_of_line()
+  if not skip_values(edit line) { return false }
+
+  ending = line.word(prose_ends).trim_end_chars(blanks).utf8_lossy().lower_ascii()
+  match ending {
+    "" | "/" | "$" | "$end" | "&end" => true
+    else => false
+  }
 }
 
 // Moves past a line that's outside any group.

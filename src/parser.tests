@@ -36,6 +36,16 @@ test "an assignment outside any group is refused, whatever comes before its `=`"
   expect complaint("&g /\n dt{gap}= 450\n/") == "2:2 this assignment is outside any group"
 }
 
+test "a line of values is refused as that, even if it looks like another fault too" {
+  line = each("'dt = 450'", "T\n= 1", "'a\0b'", "T (1,2)")
+  expect complaint("&g /\n {line}") == "2:2 these values are outside any group"
+}
+
+test "a line of values is a whole line, and each value ends on it" {
+  line = each("&end 3, 4", "/ 3, 4", "3 / 4", "3 /,", "3 / &end", "3 &", "'a\nb'", "(1,\n2)", "3\0")
+  expect outline("&g /\n{line}\n&h /") == "&g &h"
+}
+
 test "UTF-16 is refused, but zero bytes that only pad the text aren't" {
   wide = "&g\n a = 1\n/\n".bytes.flat_map(byte => concat([[byte], [0]]))
   expect outline(concat([[0xff, 0xfe], wide])) fails Refusal { problem: :bad_syntax, .. }

@@ -3,7 +3,7 @@
 
 import ./refusal { Position, Refusal }
 
-const blanks = ascii_set_where(c => c is ' ' | 9..=13)
+pub const blanks = ascii_set_where(c => c is ' ' | 9..=13)
 const line_ends = ascii_set("\r\n")
 pub const name_bytes = ascii_set_where(c => c is 'a'..='z' | 'A'..='Z' | '0'..='9' | '_' | '%')
 const byte_order_mark: [u8; 3] = [0xef, 0xbb, 0xbf]
@@ -41,6 +41,12 @@ pub fn Scanner.new(text: [u8]) -> Scanner {
   claim result.rest == result.text and result.rest == (text.strip_prefix(byte_order_mark) else text)
 
   rest = text.strip_prefix(byte_order_mark) else text
+  Scanner { rest, position: Position { line: 1, column: 1 }, text: proof_only(rest) }
+}
+
+// Returns a scanner of just the rest of this line, whose positions count from there.
+pub fn Scanner.rest_of_line(self) -> Scanner {
+  rest = @rest[..@rest.find_in_or_end(line_ends)]
   Scanner { rest, position: Position { line: 1, column: 1 }, text: proof_only(rest) }
 }
 

@@ -76,6 +76,26 @@ pub fn Type.read(self, literal: Literal) -> Value fails BadValue {
   }
 }
 
+// Whether it's written as a value of some type, even if it's too large for any.
+pub fn Literal.is_value(self) -> Bool {
+  match self {
+    :bare(word) => is_number(word) or is_logical(word)
+    :parenthesized(real, imaginary) => is_number(real) and is_number(imaginary)
+    :quoted(_) => true
+  }
+}
+
+// Every integer is written as a real may be.
+fn is_number(word: [u8]) -> Bool {
+  _ = Type.real64.read_real(word) catch reason { return reason is :out_of_range }
+  true
+}
+
+fn is_logical(word: [u8]) -> Bool {
+  _ = read_logical(word) catch _ { return false }
+  true
+}
+
 // Writes a value of this type so that it reads back exactly.
 pub fn Type.write(self, value: Value) -> List<u8> {
   match value {

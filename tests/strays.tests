@@ -59,7 +59,7 @@ const other_words: List<Text> = [
 const empty_slots: List<Text> = [",", "2*"]
 const separators: List<Text> = [" ", ",", " , ", "\t"]
 const end_marks: List<Text> = ["", "", "/", " /", "$", " $end", "&END"]
-const comments: List<Text> = ["", " ", "! more", " ! it's a = 1 /"]
+const comments: List<Text> = ["", " \u{b}", "! more", " ! it's a = 1 /"]
 
 fn draw_value(edit rng: Rng) -> Text {
   one_of(edit rng, ["", "", "1*", "12*"]) + one_of(edit rng, values)
