@@ -169,6 +169,21 @@ test "bad declarations are refused" {
   }
 }
 
+fn of_rank(rank: Size) -> List<Declaration> {
+  [declare("q", :integer32, List.filled(rank, (i32(1), i32(1))))]
+}
+
+test "a declaration may have 15 dimensions" {
+  reading = parse("&g q = 7 /", of_rank(15))
+  expect reading.elements(0) == [0] and reading.settings()[0].value == :integer(7)
+}
+
+test "a declaration with more is refused, whether or not the text mentions it" {
+  message = "variable `q` of group `g` has more than 15 dimensions"
+  expect parse(each("&g q = 7 /", ""), of_rank(each(16, 100_000))) fails refusal
+    and refusal == Refusal(:bad_declaration, none, message)
+}
+
 fn compact(text: [u8]) -> Text { parse(text, declared).compact().utf8_lossy() }
 
 test "the compact text sets each element once, and names its assignment" {
