@@ -25,6 +25,8 @@ pub type Variables {
   claim is_index_of(@groups, @declarations)
   claim every _, members in @groups { not members.is_empty() }
   claim every declaration in @declarations { is_countable(declaration.shape) }
+  // Code recurses once for each dimension, so this keeps it from running out of stack.
+  claim every declaration in @declarations { has_standard_rank(declaration.shape) }
 
 pub spec fn Declaration.is_named(self, group: Text, name: Text) -> Bool {
   @group.lower_ascii() == group and @name.lower_ascii() == name
@@ -42,7 +44,10 @@ spec fn is_index_of(groups: Map<Text, Map<Text, Size>>, declarations: [Declarati
     }
 }
 
-// Each has good names and elements that can be numbered, and repeats none before it.
+spec fn has_standard_rank(shape: [Bounds]) -> Bool { shape.size <= 15 }
+
+// Each has good names, a standard rank and elements that can be numbered, and repeats none before
+// it.
 spec fn are_acceptable(declarations: [Declaration]) -> Bool {
   every at, declaration in declarations {
     group = declaration.group.lower_ascii()
@@ -50,6 +55,7 @@ spec fn are_acceptable(declarations: [Declaration]) -> Bool {
     is_name(group)
       and group != "end"
       and is_name(name)
+      and has_standard_rank(declaration.shape)
       and is_countable(declaration.shape)
       and every earlier in 0..at { not declarations[earlier].is_named(group, name) }
   }
@@ -58,6 +64,9 @@ spec fn are_acceptable(declarations: [Declaration]) -> Bool {
 pub fn Variables.new(declarations: [Declaration]) -> Variables fails Refusal {
   claim succeeds == are_acceptable(declarations)
   claim if succeeds { result.declarations == declarations }
+
+  // Counting recurses too, so a shape has to be refused before it's counted.
+  claim before count_elements(shape) { has_standard_rank(shape) }
 
   var groups = Map<Text, Map<Text, Size>>()
   for variable, declaration in declarations {

@@ -288,6 +288,38 @@ static void test_a_large_field_is_read_in_full(void) {
   namelist_drop_Reading(&reading);
 }
 
+// A rank is either refused, or goes through every call that recurses on it.
+static void check_rank(size_t rank) {
+  namelist_Bounds *shape = malloc((rank + 1) * sizeof *shape);
+  int64_t *indexes = malloc((rank + 1) * sizeof *indexes);
+  assert(shape && indexes);
+  for (size_t at = 0; at < rank; at++) {
+    shape[at] = (namelist_Bounds){1, 1};
+    indexes[at] = 1;
+  }
+
+  const namelist_Declaration deep[] = {DECLARE("q", shape, rank, .kind = namelist_Type_integer32)};
+  namelist_ReadingOrRefusal result = namelist_parse(bytes_of("&g q = 7 /"), ALL(deep));
+  if (rank <= 15) {
+    assert(result.kind == namelist_ReadingOrRefusal_ok && value_at(&result.ok, 0, 0)->integer == 7);
+    assert(namelist_Reading_offset(&result.ok, 0, (namelist_IntSlice){indexes, rank}).is_some);
+    check_compact(&result.ok, ALL(deep));
+    namelist_drop_Reading(&result.ok);
+  } else {
+    assert(result.kind != namelist_ReadingOrRefusal_ok);
+    assert(result.failed.problem == namelist_Problem_bad_declaration && !result.failed.position.is_some);
+    namelist_drop_Refusal(&result.failed);
+  }
+
+  free(shape);
+  free(indexes);
+}
+
+static void test_no_rank_crashes_the_caller(void) {
+  for (size_t rank = 10000000; rank > 20; rank /= 10) check_rank(rank);
+  for (size_t rank = 0; rank <= 20; rank++) check_rank(rank);
+}
+
 static void test_the_caller_survives_a_memory_limit(void) {
   namelist_Heap heap = {.limit = 1 << 20};
   assert(namelist_TRY(&heap, namelist_parse(bytes_of(""), ALL(large))) == namelist_OUT_OF_MEMORY);
@@ -303,5 +335,6 @@ int main(void) {
   test_threads_share_a_reading();
   test_a_large_field_stays_compact();
   test_a_large_field_is_read_in_full();
+  test_no_rank_crashes_the_caller();
   test_the_caller_survives_a_memory_limit();
 }
