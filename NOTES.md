@@ -11,8 +11,6 @@ SPEC.md is silent on these, so each has an answer for now.
 - **May the compact text set an element more than once?** No, so that each element has one line to
   look at. But six coprime strides over 1.9 million elements turn 115 bytes into 13 MB. If later
   slices could overwrite earlier ones, it would need no more slices than the text has assignments.
-- **Is there a highest rank?** No. A declared rank of 10,000 works, but one of 100,000 overflows an
-  8 MB stack and aborts the launcher. Any rank over Fortran's 15 could be refused instead.
 
 ## Rules that always hold
 1. My values fill an array, or a slice of it, with the first index changing fastest.
@@ -23,6 +21,7 @@ SPEC.md is silent on these, so each has an answer for now.
 6. The compact text gives exactly the values that my text did, and names the assignment behind each.
 7. No text, however damaged, crashes the launcher.
 8. If a line of values ends up outside its group, I'm told where it is.
+9. No declaration's rank crashes the launcher.
 
 ## Other rules
 - Empty slots may go past the end of an array, since they set nothing.

@@ -119,7 +119,7 @@ export fn parse(text: [u8], declarations: [Declaration]) -> Reading fails Refusa
       or Variables.find failed _
       or Reading.apply failed _)
 
-  // No text can crash it or hang it. Its recursion is only as deep as a declared rank.
+  // No text can crash it or hang it. Its recursion is only as deep as a declared rank, at most 15.
   claim never panics except ["deep recursion"]
   claim terminates
 

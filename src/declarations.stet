@@ -7,12 +7,16 @@ import ./section { BadSubscript, Section, Steps, all_fit }
 import ./shape { Bounds, array_order, count_elements, is_countable, offset_of }
 import ./value { Literal, Type, Value }
 
+// The most dimensions that the namelist standard allows.
+const max_rank = 15
+
 pub data Declaration {
   // Names are matched without regard to case.
   group: Text,
   name: Text,
   element_type: Type,
-  // The bounds of each dimension, starting with the one that changes fastest. A scalar has none.
+  // The bounds of each dimension, starting with the one that changes fastest. A scalar has none,
+  // and an array has at most 15.
   shape: List<Bounds>,
 }
 
@@ -76,6 +80,10 @@ pub fn Variables.new(declarations: [Declaration]) -> Variables fails Refusal {
     name = declaration.name.lower_ascii()
     if not is_name(group) or group == "end" { fail declaration.refusal("has a bad group name") }
     if not is_name(name) { fail declaration.refusal("has a bad name") }
+    if declaration.shape.size > max_rank {
+      fail declaration.refusal("has more than {max_rank} dimensions")
+    }
+
     if count_elements(declaration.shape) is none {
       fail declaration.refusal("has too many elements")
     }

@@ -4,7 +4,7 @@
 pub data Position { line: Int, column: Int }
 
 pub type Problem =
-  // A declaration has a bad name, repeats another, or has too many elements to number.
+  // A declaration has a bad name, repeats another, or has too many dimensions or elements.
   | bad_declaration
   // The text isn't a namelist.
   | bad_syntax

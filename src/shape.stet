@@ -27,6 +27,9 @@ pub fn count_elements(shape: [Bounds]) -> Size? {
   claim if result is some(count) { count == element_count(shape) }
   claim (result is not none) == is_countable(shape)
 
+  // It only recurses on fewer dimensions, so a caller's bound on the rank holds all the way down.
+  claim before count_elements(outer) { outer.size < shape.size }
+
   if shape.is_empty() { return 1 }
   if shape[0].extent() == 0 { return 0 }
   Size.of(try shape[0].extent().checked_mul(try count_elements(shape[1..])))
