@@ -1,17 +1,5 @@
 # Notes
 
-## Open questions
-SPEC.md is silent on these, so each has an answer for now.
-- **Is a group that appears twice one group or two records?** It's one group, and its assignments
-  apply in order. A model that reads each copy as a record of its own needs a call for each copy.
-- **May `a(3) = 1, 2, 3` go on past `a(3)`?** Yes, in array order up to the array's last element, as
-  most Fortran compilers allow. `a(3:3) = 1, 2` is refused.
-- **What happens to a group that the launcher didn't declare?** It's refused. Fortran would skip it,
-  but then a misspelled group would be lost, and the compact text wouldn't be equivalent.
-- **May the compact text set an element more than once?** No, so that each element has one line to
-  look at. But six coprime strides over 1.9 million elements turn 115 bytes into 13 MB. If later
-  slices could overwrite earlier ones, it would need no more slices than the text has assignments.
-
 ## Rules that always hold
 1. My values fill an array, or a slice of it, with the first index changing fastest.
 2. A later assignment wins only for the elements that it sets.
@@ -24,6 +12,12 @@ SPEC.md is silent on these, so each has an answer for now.
 9. No declaration's rank crashes the launcher.
 
 ## Other rules
+- A group that appears twice is one group, and its assignments apply in order. A model that reads
+  each copy as a record of its own needs a call for each copy.
+- `a(3) = 1, 2, 3` goes on in array order, up to the array's last element. `a(3:3) = 1, 2` is refused.
+- A group that wasn't declared is refused, so that a misspelled one isn't lost.
+- The compact text sets each element once at most, even where that makes it longer than the original,
+  so that each element has one line to look at.
 - Empty slots may go past the end of an array, since they set nothing.
 - A slice's end may lie outside the bounds if its stride selects no index there. A slice that selects
   nothing, such as `a(::-1)`, is refused.
