@@ -10,10 +10,24 @@
 7. No text, however damaged, crashes the launcher.
 8. If a line of values ends up outside its group, I'm told where it is.
 9. No declaration's rank crashes the launcher.
+10. An assignment changes only its own record. No record takes a value from another, and no overwrite
+    joins two.
+11. Read with the same declarations and list, the compact text gives the same records in the same
+    order, with exactly the same values.
+12. If I list no repeating groups, records change none of my answers, and don't slow me down.
 
 ## Other rules
-- A group that appears twice is one group, and its assignments apply in order. A model that reads
-  each copy as a record of its own needs a call for each copy.
+- The copies of a group that isn't listed as repeating merge into one record, in order.
+- Each copy of a repeating group with no key variables is a new record, even if it's empty.
+- With key variables, a copy amends the record that has its whole key, or else starts one. Its key is
+  the last value that it gives each of them. Keys compare as values, and restating one is an overwrite.
+- A copy is refused for its own faults first, then for an unset key variable, and then for starting a
+  record beyond the limit. An unset key variable is named as the list spells it.
+- The list is checked after the declarations, and before the text. It's refused for a group that's
+  listed twice or has no variable, a limit below 1, or a key variable that's named twice or isn't a
+  scalar integer, logical or string of its group. An array of one element isn't a scalar.
+- A group's records are numbered from 0. If it has none, record 0's elements are all unset. A name
+  that isn't a declared group has no records.
 - `a(3) = 1, 2, 3` goes on in array order, up to the array's last element. `a(3:3) = 1, 2` is refused.
 - A group that wasn't declared is refused, so that a misspelled one isn't lost.
 - The compact text sets each element once at most, even where that makes it longer than the original,
@@ -35,4 +49,4 @@
 - On the line that ends a group, only a comment or another group may follow, so `dt = 1/3` is refused.
 - A lone `&` in a group is refused. It neither continues a line nor ends the group.
 - Setting an element again counts as an overwrite even if its value stays the same.
-- The compact text has groups in the order that they first appear, and variables in the declared order.
+- The compact text has records in the order that they first appear, and variables in the declared order.
