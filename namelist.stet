@@ -14,6 +14,7 @@ import ./src/history {
 }
 import ./src/items { Item }
 import ./src/parser { Statement, next_group, next_statement }
+import ./src/records { Record, Records }
 import ./src/refusal { Position, Refusal }
 import ./src/scanner { Scanner }
 import ./src/section {
@@ -43,11 +44,13 @@ pub data Assignment {
   // How many elements it set, and how many of those no later assignment overwrote.
   set_count: Size,
   kept_count: Size,
+  // Which of its group's records it went to.
+  record: Size,
 }
 
 // One assignment took some elements from another, even if it gave them the same values.
 pub data Overwrite {
-  // Indexes in `assignments`.
+  // Indexes in `assignments`. Both went to the same record.
   earlier: Size,
   later: Size,
   element_count: Size,
@@ -58,35 +61,44 @@ pub data Overwrite {
 // What a text sets. It keeps its own copy of all that it needs, and never changes once it's read.
 pub type Reading {
   variables: Variables,
-  // For each variable, the setting that each of its elements holds, in array order.
-  cells: List<List<SettingId?>>,
+  // For each variable and each record of its group, the setting that each element holds, in array
+  // order. The first record's are there from the start, to answer for a group that never appears.
+  cells: List<List<List<SettingId?>>>,
   settings: List<Setting> = [],
   assignments: List<Assignment> = [],
   overwrites: List<Overwrite> = [],
-  // The text's groups, in the order that they first appear.
-  groups: Set<Text> = Set(),
+  records: Records = Records(),
   // The statement behind each assignment.
   history: ProofOnly<List<Applied>> = proof_only([]),
 }
   claim @cells.size == @variables.declarations.size
-  claim every variable, cells in @cells {
-    cells.size == element_count(@variables.declarations[variable].shape)
+  claim every variable, by_record in @cells {
+    by_record.size == max(1, @records.count(@variables.declarations[variable].group.lower_ascii()))
+  }
+  claim every variable, by_record in @cells {
+    every cells in by_record {
+      cells.size == element_count(@variables.declarations[variable].shape)
+    }
   }
   claim @assignments.size == @history.size
   claim every at, applied in @history {
     @assignments[at].variable == applied.variable
+      and @assignments[at].record == applied.record
       and @assignments[at].position == applied.statement.name.position
   }
   claim every applied in @history {
     @variables.declarations.get(applied.variable) is some(declaration)
-      and @groups.has(declaration.group.lower_ascii())
+      and applied.record < @records.count(declaration.group.lower_ascii())
   }
-  claim every group in @groups { @variables.has_group(group) }
+  claim every record in @records.in_order { @variables.has_group(record.group) }
   // Every statement was given the elements that its subscripts select, and stayed within them.
   claim every applied in @history { applied.is_valid(@variables.declarations) }
-  // Each element has the value, position and assignment that the last statement to set it gave it.
-  claim every variable, cells in @cells {
-    are_final(cells, @settings, @history, @variables.declarations[variable], variable)
+  // Each element has the value, position and assignment that the last statement to set it in its
+  // record gave it.
+  claim every variable, by_record in @cells {
+    every record, cells in by_record {
+      are_final(cells, @settings, @history, @variables.declarations[variable], variable, record)
+    }
   }
   // Each overwrite has the right count and first element, and none is missing or repeated.
   claim are_overwrites_of(@overwrites, @history)
@@ -103,7 +115,7 @@ export fn parse(text: [u8], declarations: [Declaration]) -> Reading fails Refusa
   }
 
   // Each goes to the variable that it names, in the group that it's in.
-  claim before Reading.apply(_, variable, statement) {
+  claim before Reading.apply(_, variable, _, statement) {
     last next_group returned some(group)
       and variable < declarations.size
       and declarations[variable].is_named(group.text, statement.name.text)
@@ -124,35 +136,56 @@ export fn parse(text: [u8], declarations: [Declaration]) -> Reading fails Refusa
   claim terminates
 
   variables = Variables(declarations)
-  cells =
-    declarations.map(declaration => List<SettingId?>.filled(declaration.element_count(), none))
+  cells = declarations.map(declaration => List.filled_by(1, _ => unset_cells(declaration)))
   var reading = Reading { variables, cells }, scanner = Scanner(text)
   while next_group(edit scanner) is some(group) {
     decreases scanner.rest.size
     invariant reading.history.map(applied => applied.statement) == statements_parsed()
 
     reading.variables.check_group(group)
-    _ = reading.groups.add(group.text)
+    if reading.records.count(group.text) == 0 { reading.records.start(group) }
     while next_statement(edit scanner, group) is some(statement) {
       decreases scanner.rest.size
 
-      reading.apply(reading.variables.find(group, statement.name), statement)
+      reading.apply(reading.variables.find(group, statement.name), 0, statement)
     }
   }
 
   reading
 }
 
+fn unset_cells(declaration: Declaration) -> List<SettingId?> {
+  List<SettingId?>.filled(declaration.element_count(), none)
+}
+
+// For each of a group's records, where the `&` or `$` that opens its first copy is. A record's
+// number is its index here. The name may be in any case.
+export fn Reading.records(self, group: Str) -> [Position] {
+  @records.positions(group.lower_ascii())
+}
+
 // For each element of a variable, the index in `settings` of its final value, or none if the text
 // never set it. The first index changes fastest. `variable` is an index in the declarations.
+// They're those of its group's first record, and are all unset if it has none.
 export fn Reading.elements(self, variable: Size) -> [SettingId?] {
   require variable < @cells.size
 
   spec declaration = @variables.declarations[variable]
   claim result.size == element_count(declaration.shape)
-  claim are_final(result, @settings(), @history, declaration, variable)
+  claim are_final(result, @settings(), @history, declaration, variable, 0)
 
-  @cells[variable]
+  @cells[variable][0]
+}
+
+// The same as `elements`, for one of the records of the variable's group.
+export fn Reading.record_elements(self, variable: Size, record: Size) -> [SettingId?] {
+  require variable < @cells.size, record < @cells[variable].size
+
+  spec declaration = @variables.declarations[variable]
+  claim result.size == element_count(declaration.shape)
+  claim are_final(result, @settings(), @history, declaration, variable, record)
+
+  @cells[variable][record]
 }
 
 // Every value in the text, in order, including those that were overwritten.
@@ -175,7 +208,7 @@ export fn Reading.offset(self, variable: Size, indexes: [Int]) -> Size? {
 
 // Names one of `elements` as the text would, as in `grid(2,-1)`.
 export fn Reading.element_name(self, variable: Size, offset: Size) -> Text {
-  require variable < @cells.size, offset < @cells[variable].size
+  require variable < @cells.size, offset < @cells[variable][0].size
 
   spec declared = @variables.declarations[variable]
   spec subscripts = element_at(declared.shape, offset).map(index => signed_decimal(index))
@@ -204,46 +237,60 @@ export fn Reading.overwrites(self) -> [Overwrite] {
   @overwrites
 }
 
-// Writes a namelist that gives the same final values. It sets each element at most once, beside a
-// comment that says where the assignment that set it is in the original text.
+// Writes a namelist that gives the same final values, with one copy for each record. It sets each
+// element at most once, beside a comment that says where the assignment that set it is in the
+// original text.
 export fn Reading.compact(self) -> List<u8> {
-  // Each variable that the text assigns to is written once, in its own group.
-  claim every applied in @history { Reading.write_variable(variable: applied.variable) called }
-  claim before Reading.write_variable(_, _, written) {
-    not Reading.write_variable(variable: written) called
-      and @variables.declarations.get(written) is some(declaration)
-      and last write_group_start(_, group) returned _
-      and group == declaration.group.lower_ascii()
+  // Each record is written once, in order, including every one that the text assigns to.
+  claim Reading.write_record.calls.size == @records.in_order.size
+  claim before Reading.write_record(_, _, record) {
+    @records.in_order.get(Reading.write_record.calls.size) == record
   }
 
+  claim every applied in @history {
+    any record in @records.in_order {
+      record.group == @variables.declarations[applied.variable].group.lower_ascii()
+        and record.number == applied.record
+    }
+  }
+
+  claim never uses Reading.write_variable except [Reading.write_record]
   claim never panics except ["deep recursion"]
   claim terminates
 
   var out = List<u8>()
 
-  // A model reads its groups one after another, so they keep their order, and an empty one stays.
-  for group in @groups {
-    invariant every other, declaration in @variables.declarations {
-      name = declaration.group.lower_ascii()
-      (Reading.write_variable(variable: other) called)
-        == (@groups.has(name) and not _rest.has(name))
-    }
-
-    spec later_groups = _rest
-    write_group_start(edit out, group)
-    members = @variables.members(group)
-    for at, variable in members {
-      invariant every other, declaration in @variables.declarations {
-        name = declaration.group.lower_ascii()
-        (Reading.write_variable(variable: other) called)
-          == (members[..at].has(other) or (@groups.has(name) and not later_groups.has(name)))
-      }
-
-      @write_variable(edit out, variable)
-    }
-
-    out.extend("/\n")
-  }
+  // A model reads its records one after another, so they keep their order, and an empty one stays.
+  for record in @records.in_order { @write_record(edit out, record) }
 
   out
+}
+
+fn Reading.write_record(self, edit out: List<u8>, record: Record) {
+  proved require @records.in_order.has(record)
+
+  // Each of its group's variables is written once, under that group's name, and from this record.
+  claim every variable, declaration in @variables.declarations {
+    (Reading.write_variable(variable: variable) called)
+      == (declaration.group.lower_ascii() == record.group)
+  }
+
+  claim before Reading.write_variable(_, _, written, number) {
+    not Reading.write_variable(variable: written) called
+      and number == record.number
+      and last write_group_start(_, group) returned _
+      and group == record.group
+  }
+
+  write_group_start(edit out, record.group)
+  members = @variables.members(record.group)
+  for at, variable in members {
+    invariant every other in 0..@variables.declarations.size {
+      (Reading.write_variable(variable: other) called) == members[..at].has(other)
+    }
+
+    @write_variable(edit out, variable, record.number)
+  }
+
+  out.extend("/\n")
 }

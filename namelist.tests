@@ -100,6 +100,15 @@ test "each group has its own variables" {
   expect values(text, 5) == "T F T"
 }
 
+test "a group has one record if it appears, which opens where its first copy does" {
+  reading = parse("\n $G a = 1 $\n&g a(2) = 2 /", declared)
+  expect reading.records(each("g", "G")) == [Position { line: 2, column: 2 }]
+  expect reading.record_elements(0, 0) == [0, 1, none, none, none, none]
+  expect reading.assignments().map(each => each.record) == [0, 0]
+  expect reading.records(each("output", "undeclared")).is_empty()
+  expect reading.record_elements(4, 0) == [none, none, none]
+}
+
 test complaint {
   "&g a = 5*1, 2,\n 3, 4 /"        => "2:2 too_many_values"
   "&g a = 1, 6*2 /"                => "1:11 too_many_values"

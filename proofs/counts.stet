@@ -71,7 +71,7 @@ proof fn runs_count_elements(
   count_same(
     applied.offsets(),
     offset => sets(applied.section, slots(runs), offset),
-    offset => applied.sets(applied.variable, offset),
+    offset => applied.sets(applied.variable, applied.record, offset),
   )
 }
 

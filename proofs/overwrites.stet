@@ -73,14 +73,14 @@ proof fn replaced_are_taken(
   declaration: Declaration,
 ) {
   require cells.size == applied.offsets().size
-  require are_final(cells, settings, before, declaration, applied.variable)
+  require are_final(cells, settings, before, declaration, applied.variable, applied.record)
   require stand_for(ids, slot_items(applied.statement.items), settings, before.size, declaration)
   require lists_exactly(replaced, cells, applied.section, ids)
 
   claim are_taken(replaced, settings, before, applied)
 
   prove every offset in 0..cells.size {
-    sets(applied.section, ids, offset) == applied.sets(applied.variable, offset)
+    sets(applied.section, ids, offset) == applied.sets(applied.variable, applied.record, offset)
   }
 }
 

@@ -77,27 +77,30 @@ proof fn new_settings_change_nothing(
   history: [Applied],
   declaration: Declaration,
   variable: Int,
+  record: Int,
 ) {
-  about are_final(cells, settings, history, declaration, variable),
-    are_final(cells, more, history, declaration, variable)
+  about are_final(cells, settings, history, declaration, variable, record),
+    are_final(cells, more, history, declaration, variable, record)
 
-  require are_final(cells, settings, history, declaration, variable)
+  require are_final(cells, settings, history, declaration, variable, record)
   require settings.size <= more.size and identical(more[..settings.size], settings)
 
-  claim are_final(cells, more, history, declaration, variable)
+  claim are_final(cells, more, history, declaration, variable, record)
 }
 
-proof fn other_variables_stay(
+proof fn other_cells_stay(
   cells: [SettingId?],
   settings: [Setting],
   history: [Applied],
   applied: Applied,
   declaration: Declaration,
   variable: Int,
+  record: Int,
 ) {
-  require are_final(cells, settings, history, declaration, variable), variable != applied.variable
+  require are_final(cells, settings, history, declaration, variable, record)
+  require variable != applied.variable or record != applied.record
 
-  claim are_final(cells, settings, history + [applied], declaration, variable)
+  claim are_final(cells, settings, history + [applied], declaration, variable, record)
 }
 
 proof fn filling_applies(
@@ -109,16 +112,39 @@ proof fn filling_applies(
   applied: Applied,
   declaration: Declaration,
 ) {
-  require are_final(before, settings, history, declaration, applied.variable)
+  require are_final(before, settings, history, declaration, applied.variable, applied.record)
   require stand_for(ids, slot_items(applied.statement.items), settings, history.size, declaration)
   require is_filled(before, after, applied.section, ids)
 
-  claim are_final(after, settings, history + [applied], declaration, applied.variable)
+  claim are_final(
+    after,
+    settings,
+    history + [applied],
+    declaration,
+    applied.variable,
+    applied.record,
+  )
 
   prove every offset, held in after {
-    is_final(held, settings, history + [applied], declaration, applied.variable, offset)
+    is_final(
+      held,
+      settings,
+      history + [applied],
+      declaration,
+      applied.variable,
+      applied.record,
+      offset,
+    )
   } by {
-    prove is_final(before[offset], settings, history, declaration, applied.variable, offset)
-    cases applied.sets(applied.variable, offset)
+    prove is_final(
+      before[offset],
+      settings,
+      history,
+      declaration,
+      applied.variable,
+      applied.record,
+      offset,
+    )
+    cases applied.sets(applied.variable, applied.record, offset)
   }
 }

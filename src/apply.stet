@@ -2,17 +2,18 @@
 
 part of namelist
 
-fn Reading.apply(edit self, variable: Size, statement: Statement) fails Refusal {
+fn Reading.apply(edit self, variable: Size, record: Size, statement: Statement) fails Refusal {
   require variable < @cells.size
-  proved require @groups.has(@variables.declarations[variable].group.lower_ascii())
+  proved require record < @records.count(@variables.declarations[variable].group.lower_ascii())
 
   spec declared = old @variables.declarations[variable]
   claim never panics except ["deep recursion"]
-  claim identical(@variables, old @variables) and identical(@groups, old @groups)
+  claim identical(@variables, old @variables) and identical(@records, old @records)
   claim if succeeds {
     identical(
       @history,
-      old @history + [Applied { variable, statement, section: declared.section(statement) }],
+      old @history
+        + [Applied { variable, record, statement, section: declared.section(statement) }],
     )
   }
 
@@ -38,14 +39,14 @@ fn Reading.apply(edit self, variable: Size, statement: Statement) fails Refusal 
     runs, statement.items, @settings, assignment, declaration, section.size,
   )
 
-  replaced = fill(edit @cells[variable], section, runs) catch overrun {
+  replaced = fill(edit @cells[variable][record], section, runs) catch overrun {
     message = "too many values: this assignment to {declaration.name} has room for {section.size}"
     fail Refusal(:too_many_values, statement.items[overrun.run].position, message)
   }
 
   spec before = old @history
-  spec applied = Applied { variable, statement, section }
-  spec was = (old @cells)[variable]
+  spec applied = Applied { variable, record, statement, section }
+  spec was = (old @cells)[variable][record]
   proof runs_fill_as_items_do(runs, statement.items, @settings, assignment, declaration)
   proof replaced_are_taken(replaced, was, slots(runs), @settings, before, applied, declaration)
   proof runs_count_elements(runs, @settings, applied, assignment, declaration)
@@ -58,18 +59,36 @@ fn Reading.apply(edit self, variable: Size, statement: Statement) fails Refusal 
 
   position = statement.name.position
   set_count = runs.sum(run => run.value_count())
-  @assignments.push(Assignment { variable, position, set_count, kept_count: set_count })
+  @assignments.push(Assignment { variable, position, set_count, kept_count: set_count, record })
 
   @history = proof_only(before + [applied])
 
   // The rest shows that the Reading's claims hold for this longer history.
-  proof filling_applies(was, @cells[variable], slots(runs), @settings, before, applied, declaration)
-  prove every other, cells in @cells {
-    if other != variable {
-      are_final(cells, @settings, @history, @variables.declarations[other], other)
+  proof filling_applies(
+    was,
+    @cells[variable][record],
+    slots(runs),
+    @settings,
+    before,
+    applied,
+    declaration,
+  )
+  prove every other, by_record in @cells {
+    every number, cells in by_record {
+      if other != variable or number != record {
+        are_final(cells, @settings, @history, @variables.declarations[other], other, number)
+      }
     }
   } by {
-    other_variables_stay(cells, @settings, before, applied, @variables.declarations[other], other)
+    other_cells_stay(
+      cells,
+      @settings,
+      before,
+      applied,
+      @variables.declarations[other],
+      other,
+      number,
+    )
   }
 
   proof tally_reports_all(old @overwrites, overwrites, replaced, @settings, before, applied)

@@ -7,8 +7,9 @@ import ./refusal { Refusal }
 import ./section { Section }
 import ./shape { element_count }
 
-// A statement, with the variable that it names and the elements that its subscripts select.
-pub spec data Applied { variable: Size, statement: Statement, section: Section }
+// A statement, with the variable that it names, the record that it went to, and the elements that
+// its subscripts select.
+pub spec data Applied { variable: Size, record: Size, statement: Statement, section: Section }
 
 // The item in each slot, with the repeat counts written out.
 pub spec fn slot_items(items: [Item]) -> [Item] {
@@ -17,40 +18,42 @@ pub spec fn slot_items(items: [Item]) -> [Item] {
 }
 
 // An empty slot sets nothing.
-pub spec fn Applied.sets(self, variable: Int, offset: Int) -> Bool {
-  @variable == variable and any slot, item in slot_items(@statement.items) {
+pub spec fn Applied.sets(self, variable: Int, record: Int, offset: Int) -> Bool {
+  @variable == variable and @record == record and any slot, item in slot_items(@statement.items) {
     item.literal is not none and @section.element(slot) == offset
   }
 }
 
 // Which statement an element has its value from, if any.
-pub spec fn last_to_set(history: [Applied], variable: Int, offset: Int) -> Int? {
+pub spec fn last_to_set(history: [Applied], variable: Int, record: Int, offset: Int) -> Int? {
   claim if result is some(at) {
-    0 <= at < history.size and history[at].sets(variable, offset)
+    0 <= at < history.size and history[at].sets(variable, record, offset)
   }
 
   claim every later in (result else -1) + 1..history.size {
-    not history[later].sets(variable, offset)
+    not history[later].sets(variable, record, offset)
   }
 
   last = history.last() else return none
-  if last.sets(variable, offset) { return history.size - 1 }
-  last_to_set(history[..history.size - 1], variable, offset)
+  if last.sets(variable, record, offset) { return history.size - 1 }
+  last_to_set(history[..history.size - 1], variable, record, offset)
 }
 
 // Whether it sets an element that the statements before it had left to one of them.
 pub spec fn Applied.takes(self, before: [Applied], earlier: Int, offset: Int) -> Bool {
-  @sets(@variable, offset) and last_to_set(before, @variable, offset) == earlier
+  @sets(@variable, @record, offset) and last_to_set(before, @variable, @record, offset) == earlier
 }
 
 // The offsets of all its variable's elements.
 pub spec fn Applied.offsets(self) -> [Int] { range_list(0, element_count(@section.shape)) }
 
-pub spec fn Applied.set_count(self) -> Int { @offsets().count(offset => @sets(@variable, offset)) }
+pub spec fn Applied.set_count(self) -> Int {
+  @offsets().count(offset => @sets(@variable, @record, offset))
+}
 
 // `at` is its own place in the history.
 pub spec fn Applied.kept_count(self, history: [Applied], at: Int) -> Int {
-  @offsets().count(offset => last_to_set(history, @variable, offset) == at)
+  @offsets().count(offset => last_to_set(history, @variable, @record, offset) == at)
 }
 
 pub spec fn Applied.taken_count(self, before: [Applied], earlier: Int) -> Int {

@@ -1,15 +1,15 @@
-// Chooses the slices and values that the compact text has for one variable.
+// Chooses the slices and values that the compact text has for one variable of one record.
 
 part of namelist
 
 // A slice of the compact text, and the assignment that set its elements.
 data Piece { assignment: Size, axes: List<Steps> }
 
-fn Reading.write_variable(self, edit out: List<u8>, variable: Size) {
-  require variable < @cells.size
+fn Reading.write_variable(self, edit out: List<u8>, variable: Size, record: Size) {
+  require variable < @cells.size, record < @cells[variable].size
 
   spec declared = @variables.declarations[variable]
-  spec planned = pieces(declared.shape, @cells[variable], @settings)
+  spec planned = pieces(declared.shape, @cells[variable][record], @settings)
 
   // Each piece is written once, with its elements' values and its assignment's position.
   claim write_assignment.calls.size == planned.size
@@ -18,14 +18,20 @@ fn Reading.write_variable(self, edit out: List<u8>, variable: Size) {
       and declaration == declared
       and axes == piece.axes
       and @assignments.get(piece.assignment)?.position == origin
-      and are_values_of(slot_values(repeats), declared.shape, axes, @cells[variable], @settings)
+      and are_values_of(
+        slot_values(repeats),
+        declared.shape,
+        axes,
+        @cells[variable][record],
+        @settings,
+      )
       and slot_values(repeats).size == slot_count(axes)
   }
 
   claim never panics except ["deep recursion"]
 
   declaration = @variables.declarations[variable]
-  cells = @cells[variable]
+  cells = @cells[variable][record]
 
   for piece in pieces(declaration.shape, cells, @settings) {
     repeats = values_in(declaration.shape, piece.axes, cells, @settings)

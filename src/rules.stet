@@ -26,9 +26,10 @@ spec fn is_final(
   history: [Applied],
   declaration: Declaration,
   variable: Int,
+  record: Int,
   offset: Int,
 ) -> Bool {
-  last = last_to_set(history, variable, offset) else return held is none
+  last = last_to_set(history, variable, record, offset) else return held is none
   held is some(id)
     and id < settings.size
     and any slot, item in slot_items(history[last].statement.items) {
@@ -43,10 +44,11 @@ spec fn are_final(
   history: [Applied],
   declaration: Declaration,
   variable: Int,
+  record: Int,
 ) -> Bool {
   opaque
   every offset, held in cells {
-    is_final(held, settings, history, declaration, variable, offset)
+    is_final(held, settings, history, declaration, variable, record, offset)
   }
 }
 

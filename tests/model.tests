@@ -115,7 +115,7 @@ fn Model.assignments(self, sample: Sample) -> List<Assignment> {
     Written { variable, position, entries, .. } = sample.assignments[at]
     set_count = entries.filter(entry => entry.value is not none).sum(entry => entry.count)
     kept_count = @held.count((_, setting) => setting.assignment == at)
-    Assignment { variable, position, set_count, kept_count }
+    Assignment { variable, position, set_count, kept_count, record: 0 }
   })
 }
 
