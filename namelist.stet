@@ -1,13 +1,13 @@
 // Reads Fortran namelist text, and says which assignment set each array element.
 
-part src/apply, src/pieces, src/rules
+part src/apply, src/copies, src/pieces, src/rules
 part proofs/reading, proofs/overwrites, proofs/counts, proofs/compact
 
 import ./src/cover { cover, fill_exactly }
 import ./src/declarations { Declaration, Variables }
 import ./src/fill {
-  Replaced, Run, SettingId, are_held_in, fill, is_filled, lists, lists_exactly, overruns, sets,
-  slots,
+  Replaced, Run, SettingId, are_held_in, fill, find_overrun, is_filled, lists, lists_exactly,
+  overruns, sets, slots,
 }
 import ./src/history {
   Applied, blames_overrun, blames_value, is_readable, last_to_set, runs_past, slot_items,
@@ -16,6 +16,7 @@ import ./src/items { Item }
 import ./src/parser { Statement, next_group, next_statement }
 import ./src/records { Record, Records }
 import ./src/refusal { Position, Refusal }
+import ./src/repeating { RepeatingGroup, Repetition, check_repeating }
 import ./src/scanner { Scanner }
 import ./src/section {
   Section, Steps, all_fit, count_slots, fills, slice_is_no_larger, slice_offset,
@@ -107,6 +108,15 @@ pub type Reading {
 
 // Applies the text's assignments in order. If any part of it is refused, nothing is returned.
 export fn parse(text: [u8], declarations: [Declaration]) -> Reading fails Refusal {
+  parse_repeating(text, declarations, [])
+}
+
+// The same as `parse`, except that the listed groups' copies are read as records.
+export fn parse_repeating(
+  text: [u8],
+  declarations: [Declaration],
+  repeating: [RepeatingGroup],
+) -> Reading fails Refusal {
   // The history that a Reading's claims are about is every statement that the parser found.
   claim if succeeds {
     result.variables.declarations == declarations
@@ -123,12 +133,16 @@ export fn parse(text: [u8], declarations: [Declaration]) -> Reading fails Refusa
 
   // A statement's refusal reaches the caller, and a text is refused only if one of its steps is.
   claim every Reading.apply failed refusal { fails given and given == refusal }
+  claim every check_statement failed refusal { fails given and given == refusal }
   claim fails
     == (Variables.new failed _
+      or check_repeating failed _
       or next_group failed _
       or Variables.check_group failed _
       or next_statement failed _
       or Variables.find failed _
+      or check_statement failed _
+      or Reading.choose_record failed _
       or Reading.apply failed _)
 
   // No text can crash it or hang it. Its recursion is only as deep as a declared rank, at most 15.
@@ -136,6 +150,7 @@ export fn parse(text: [u8], declarations: [Declaration]) -> Reading fails Refusa
   claim terminates
 
   variables = Variables(declarations)
+  repetitions = check_repeating(repeating, variables)
   cells = declarations.map(declaration => List.filled_by(1, _ => unset_cells(declaration)))
   var reading = Reading { variables, cells }, scanner = Scanner(text)
   while next_group(edit scanner) is some(group) {
@@ -143,19 +158,14 @@ export fn parse(text: [u8], declarations: [Declaration]) -> Reading fails Refusa
     invariant reading.history.map(applied => applied.statement) == statements_parsed()
 
     reading.variables.check_group(group)
-    if reading.records.count(group.text) == 0 { reading.records.start(group) }
-    while next_statement(edit scanner, group) is some(statement) {
-      decreases scanner.rest.size
-
-      reading.apply(reading.variables.find(group, statement.name), 0, statement)
+    if repetitions.get(group.text) is some(repetition) {
+      reading.read_repeating_copy(edit scanner, group, repetition)
+    } else {
+      reading.read_merging_copy(edit scanner, group)
     }
   }
 
   reading
-}
-
-fn unset_cells(declaration: Declaration) -> List<SettingId?> {
-  List<SettingId?>.filled(declaration.element_count(), none)
 }
 
 // For each of a group's records, where the `&` or `$` that opens its first copy is. A record's

@@ -40,8 +40,7 @@ fn Reading.apply(edit self, variable: Size, record: Size, statement: Statement) 
   )
 
   replaced = fill(edit @cells[variable][record], section, runs) catch overrun {
-    message = "too many values: this assignment to {declaration.name} has room for {section.size}"
-    fail Refusal(:too_many_values, statement.items[overrun.run].position, message)
+    fail too_many_values(declaration, section, statement.items[overrun.run])
   }
 
   spec before = old @history
@@ -101,6 +100,21 @@ fn Reading.apply(edit self, variable: Size, record: Size, statement: Statement) 
     applied,
     @variables.declarations,
   )
+}
+
+// Refuses what `apply` would, but needs no record.
+fn check_statement(declaration: Declaration, statement: Statement) fails Refusal {
+  section = declaration.section(statement)
+  var settings = List<Setting>()
+  runs = add_settings(edit settings, statement.items, 0, declaration)
+  if find_overrun(runs, section.size) is some(run) {
+    fail too_many_values(declaration, section, statement.items[run])
+  }
+}
+
+fn too_many_values(declaration: Declaration, section: Section, item: Item) -> Refusal {
+  message = "too many values: this assignment to {declaration.name} has room for {section.size}"
+  Refusal(:too_many_values, item.position, message)
 }
 
 // Adds a setting for each value, and returns a run for each item.

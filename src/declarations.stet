@@ -96,7 +96,7 @@ pub fn Variables.new(declarations: [Declaration]) -> Variables fails Refusal {
   Variables { declarations, groups }
 }
 
-pub spec fn Variables.has_group(self, group: Text) -> Bool { @groups.has(group) }
+pub fn Variables.has_group(self, group: Str) -> Bool { @groups.has(group) }
 
 pub fn Variables.check_group(self, group: Name) fails Refusal {
   claim succeeds

@@ -31,7 +31,7 @@ pub spec fn overruns(runs: [Run], room: Int) -> Bool {
 }
 
 // Empty slots may go past the end, since they set nothing.
-fn find_overrun(runs: [Run], room: Size) -> Size? {
+pub fn find_overrun(runs: [Run], room: Size) -> Size? {
   claim (result is not none) == overruns(runs, room)
   claim if result is some(at) {
     at < runs.size and overruns(runs[..at + 1], room) and not overruns(runs[..at], room)

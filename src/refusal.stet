@@ -4,7 +4,8 @@
 pub data Position { line: Int, column: Int }
 
 pub type Problem =
-  // A declaration has a bad name, repeats another, or has too many dimensions or elements.
+  // A declaration has a bad name, repeats another, or has too many dimensions or elements. Or the
+  // list of repeating groups has a bad group or limit.
   | bad_declaration
   // The text isn't a namelist.
   | bad_syntax
@@ -19,6 +20,8 @@ pub type Problem =
   | wrong_type
   // A number is too large for its type, or a string is too long for its variable.
   | out_of_range
+  // A copy of a repeating group would start a record beyond the group's limit.
+  | too_many_records
 
 pub data Refusal {
   problem: Problem,

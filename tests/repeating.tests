@@ -1,0 +1,119 @@
+// Cases of groups whose copies are read as records.
+
+import /namelist { Reading, parse_repeating }
+import /src/declarations { Declaration }
+import /src/refusal { Position, Refusal }
+import /src/repeating { RepeatingGroup }
+import /src/shape { Bounds }
+import /src/value { Type }
+
+fn scalar(group: Str, name: Str, element_type: Type) -> Declaration {
+  Declaration { group, name, element_type, shape: [] }
+}
+
+const declared: List<Declaration> = [
+  scalar("run", "dt", :integer32),
+  scalar("req", "item", :integer32),
+  scalar("req", "dom", :character(8)),
+  scalar("domain", "name", :character(8)),
+  scalar("domain", "grid", :integer32),
+  Declaration { ..scalar("domain", "lev", :integer32), shape: [Bounds { lower: 1, upper: 4 }] },
+  scalar("domain", "top", :real64),
+]
+
+const req = RepeatingGroup { group: "req", limit: 3 }
+
+fn reading_of(text: Str) -> Reading { parse_repeating(text, declared, [req]) }
+
+fn place(position: Position) -> Text { "{position.line}:{position.column}" }
+
+// Shows where each of a group's records opens, and then each element that's set in it.
+fn records(reading: Reading, group: Str) -> List<Text> {
+  var shown = reading.records(group).map(position => place(position))
+  for record, edit line in shown {
+    for variable, declaration in declared {
+      if declaration.group != group { continue }
+      for offset, held in reading.record_elements(variable, record) {
+        id = held else continue
+        value = declaration.element_type.write(reading.settings()[id].value).utf8_lossy()
+        line.add(" {reading.element_name(variable, offset)}={value}")
+      }
+    }
+  }
+
+  shown
+}
+
+fn overwrites(reading: Reading) -> List<Text> {
+  places = reading.assignments().map(each => place(each.position))
+  reading.overwrites()
+    .map(each => "{places[each.later]} took {each.element_count} from {places[each.earlier]}")
+}
+
+fn complaint(text: Str) -> Text {
+  _ = reading_of(text) catch refusal {
+    position = refusal.position else panic("a refusal of text has a position")
+    return "{place(position)} {refusal.problem.name}"
+  }
+
+  "accepted"
+}
+
+fn message(text: Str) -> Text {
+  _ = reading_of(text) catch refusal { return refusal.message }
+  "accepted"
+}
+
+test "without key variables, every copy is a new record that starts with nothing set" {
+  reading = reading_of("&req item=24, dom='DIAG' /\n&req item=236, dom=, /\n&req /")
+  expect records(reading, "req") == ["1:1 item=24 dom='DIAG'", "2:1 item=236", "3:1"]
+  expect reading.overwrites().is_empty()
+  expect reading.elements(1) == [0] and reading.settings()[0].value == :integer(24)
+  expect reading.records(each("run", "domain")).is_empty()
+  expect reading.elements(5) == [none, none, none, none]
+}
+
+test "unlisted groups still merge, and the compact text has all records in order" {
+  reading = reading_of("&req item=1 /\n&run dt=600 /\n$REQ item=1 $end\n&run dt=450 /")
+  expect records(reading, "req") == ["1:1 item=1", "3:1 item=1"]
+  expect records(reading, "run") == ["2:1 dt=450"]
+  expect reading.assignments().map(each => each.record) == [0, 0, 1, 0]
+  expect overwrites(reading) == ["4:6 took 1 from 2:6"]
+  expect reading.compact().utf8_lossy() == """
+    &req
+     item = 1  ! line 1, col 6
+    /
+    &run
+     dt = 450  ! line 4, col 6
+    /
+    &req
+     item = 1  ! line 3, col 6
+    /
+
+    """
+}
+
+test complaint {
+  "&req /\n&req /\n&req / &req /\n&nope /"  => "3:8 too_many_records"
+  "&req /\n&req /\n&req /\n $req item=1 $"  => "4:2 too_many_records"
+  "&req /\n&req /\n&req /\n&req item=1,2 /" => "4:13 too_many_values"
+  "&req /\n&req /\n&req /\n&req item=1/3"   => "4:13 bad_syntax"
+  "&req item='a' nope=1 /"                  => "1:11 wrong_type"
+  "&req nope=1 item='a' /"                  => "1:6 unknown_variable"
+}
+
+test message {
+  "&req / &req / &req / &REQ /" => "too many records: group req has a limit of 3"
+}
+
+test "a bad list is refused before any text is read" {
+  (bad, fault) = each(
+    (RepeatingGroup { ..req, group: "nope" }, "has no declared variable"),
+    (RepeatingGroup { ..req, group: "REQ" }, "is listed twice"),
+    (RepeatingGroup { group: "domain", limit: 0 }, "has a limit below 1"),
+    (RepeatingGroup { group: "domain", limit: Int.min_value() }, "has a limit below 1"),
+  )
+
+  expect parse_repeating(each("", "&"), declared, [req, bad]) fails refusal
+    and refusal == Refusal(:bad_declaration, none, "repeating group `{bad.group}` {fault}")
+}
