@@ -13,10 +13,10 @@ import ./src/history {
   Applied, blames_overrun, blames_value, is_readable, last_to_set, runs_past, slot_items,
 }
 import ./src/items { Item }
-import ./src/parser { Statement, next_group, next_statement }
-import ./src/records { Record, Records }
+import ./src/parser { Name, Statement, next_group, next_statement }
+import ./src/records { KeyValue, Record, Records }
 import ./src/refusal { Position, Refusal }
-import ./src/repeating { RepeatingGroup, Repetition, check_repeating }
+import ./src/repeating { KeyVariable, RepeatingGroup, Repetition, check_repeating }
 import ./src/scanner { Scanner }
 import ./src/section {
   Section, Steps, all_fit, count_slots, fills, slice_is_no_larger, slice_offset,
@@ -142,6 +142,7 @@ export fn parse_repeating(
       or next_statement failed _
       or Variables.find failed _
       or check_statement failed _
+      or key_of failed _
       or Reading.choose_record failed _
       or Reading.apply failed _)
 

@@ -102,14 +102,17 @@ fn Reading.apply(edit self, variable: Size, record: Size, statement: Statement) 
   )
 }
 
-// Refuses what `apply` would, but needs no record.
-fn check_statement(declaration: Declaration, statement: Statement) fails Refusal {
+// Refuses what `apply` would, but needs no record. Returns the statement's last value, if it has
+// any.
+fn check_statement(declaration: Declaration, statement: Statement) -> Value? fails Refusal {
   section = declaration.section(statement)
   var settings = List<Setting>()
   runs = add_settings(edit settings, statement.items, 0, declaration)
   if find_overrun(runs, section.size) is some(run) {
     fail too_many_values(declaration, section, statement.items[run])
   }
+
+  settings.pop()?.value
 }
 
 fn too_many_values(declaration: Declaration, section: Section, item: Item) -> Refusal {

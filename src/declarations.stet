@@ -108,6 +108,12 @@ pub fn Variables.check_group(self, group: Name) fails Refusal {
   }
 }
 
+// Both names are in lower case.
+pub fn Variables.lookup(self, group: Str, name: Str) -> Size? {
+  members = try @groups.get(group)
+  members.get(name)
+}
+
 pub fn Variables.find(self, group: Name, name: Name) -> Size fails Refusal {
   claim if succeeds { result < @declarations.size }
   claim every variable, declaration in @declarations {
@@ -116,10 +122,7 @@ pub fn Variables.find(self, group: Name, name: Name) -> Size fails Refusal {
 
   claim if fails refusal { refusal.is_for(:unknown_variable, name.position) }
 
-  if @groups.get(group.text) is some(members) and members.get(name.text) is some(variable) {
-    return variable
-  }
-
+  if @lookup(group.text, name.text) is some(variable) { return variable }
   fail Refusal(:unknown_variable, name.position, "group {group.text} has no variable {name.text}")
 }
 

@@ -1,19 +1,34 @@
-// Numbers the records that a text's copies of its groups make.
+// Numbers the records that a text's copies of its groups make, and finds them by their keys.
 
 import ./parser { Name }
 import ./refusal { Position }
+import ./value { Value }
 
 // A group's name in lower case, and the number of one of its records, from 0.
 pub data Record { group: Text, number: Size }
+
+// A key variable's value. A Value may be a real, so a Map can't be keyed by one.
+pub type KeyValue = integer(Int) | logical(Bool) | string(List<u8>)
+
+pub fn KeyValue.new(value: Value) -> KeyValue {
+  match value {
+    :integer(number) => :integer(number)
+    :logical(is_true) => :logical(is_true)
+    :string(string) => :string(string)
+    :real(_) | :pair(_) => panic("a real or a complex is never a key variable")
+  }
+}
 
 pub type Records {
   // Those of every group, in the order that they first appear.
   pub readonly in_order: List<Record>,
   // For each group that has any, where each one's first copy opens.
   by_group: Map<Text, List<Position>>,
+  // The number of each record that has a key, by its group and that key.
+  by_key: Map<(Text, List<KeyValue>), Size>,
 }
 
-pub fn Records.new() -> Records { Records { in_order: [], by_group: Map() } }
+pub fn Records.new() -> Records { Records { in_order: [], by_group: Map(), by_key: Map() } }
 
 pub fn Records.positions(self, group: Str) -> [Position] {
   from self
@@ -24,9 +39,14 @@ pub fn Records.positions(self, group: Str) -> [Position] {
 
 pub fn Records.count(self, group: Str) -> Size { @positions(group).size }
 
-// Adds a record whose first copy opens here.
-pub fn Records.start(edit self, group: Name) {
+pub fn Records.find(self, group: Str, key: [KeyValue]) -> Size? {
+  @by_key.get((copy group, copy key))
+}
+
+// Adds a record whose first copy opens here. If its key is empty, it's never found by that.
+pub fn Records.start(edit self, group: Name, key: [KeyValue]) {
   edit positions = @by_group.get_or_insert(group.text, [])
   @in_order.push(Record { group: group.text, number: positions.size })
+  if not key.is_empty() { @by_key[(group.text, copy key)] = positions.size }
   positions.push(group.position)
 }

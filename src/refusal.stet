@@ -5,7 +5,7 @@ pub data Position { line: Int, column: Int }
 
 pub type Problem =
   // A declaration has a bad name, repeats another, or has too many dimensions or elements. Or the
-  // list of repeating groups has a bad group or limit.
+  // list of repeating groups has a bad group, limit or key variable.
   | bad_declaration
   // The text isn't a namelist.
   | bad_syntax
@@ -22,6 +22,8 @@ pub type Problem =
   | out_of_range
   // A copy of a repeating group would start a record beyond the group's limit.
   | too_many_records
+  // A copy of a repeating group gives no value to one of the group's key variables.
+  | unset_key
 
 pub data Refusal {
   problem: Problem,

@@ -22,8 +22,9 @@ const declared: List<Declaration> = [
 ]
 
 const req = RepeatingGroup { group: "req", limit: 3 }
+const domain = RepeatingGroup { group: "domain", limit: 2, keys: ["name", "grid"] }
 
-fn reading_of(text: Str) -> Reading { parse_repeating(text, declared, [req]) }
+fn reading_of(text: Str) -> Reading { parse_repeating(text, declared, [req, domain]) }
 
 fn place(position: Position) -> Text { "{position.line}:{position.column}" }
 
@@ -93,6 +94,55 @@ test "unlisted groups still merge, and the compact text has all records in order
     """
 }
 
+test "a copy that has a record's whole key amends it" {
+  reading = reading_of("""
+    &domain name='P', grid=1, lev=850,500,250 /
+    &domain name='p', grid=1, lev(2)=700 /
+    &domain lev=,,200, name='P ', grid=+01 /
+    """)
+
+  expect records(reading, "domain")
+    == ["1:1 name='P' grid=1 lev(1)=850 lev(2)=500 lev(3)=200", "2:1 name='p' grid=1 lev(2)=700"]
+  levels = reading.record_elements(5, 0).filter_map(held => held)
+  expect levels.map(id => place(reading.settings()[id].position)) == ["1:31", "1:35", "3:15"]
+  expect reading.assignments().map(each => each.record) == [0, 0, 0, 1, 1, 1, 0, 0, 0]
+  expect overwrites(reading)
+    == ["3:9 took 1 from 1:27", "3:20 took 1 from 1:9", "3:31 took 1 from 1:19"]
+  expect reading.compact().utf8_lossy().lines().filter(line => line.starts_with(" name"))
+    == [" name = 'P'  ! line 3, col 20", " name = 'p'  ! line 2, col 9"]
+}
+
+test "a copy's key is the last value that it gives each key variable" {
+  ending = each("", ", grid=,", ", grid=1*")
+  reading = reading_of(
+    "&domain name='A', grid=1, lev=1 /\n&domain name='A', grid=1, lev=2, grid=2{ending} /"
+  )
+  expect records(reading, "domain")
+    == ["1:1 name='A' grid=1 lev(1)=1", "2:1 name='A' grid=2 lev(1)=2"]
+  expect overwrites(reading) == ["2:34 took 1 from 2:19"]
+}
+
+test "a key finds only a record of its own group" {
+  both = [RepeatingGroup { ..req, keys: ["ITEM"] }, RepeatingGroup { ..domain, keys: ["grid"] }]
+  text = "&req item=1 / &req item=2 / &domain grid=2 / &domain grid=1 / &req item=1 /"
+  expect parse_repeating(text, declared, both).assignments().map(each => each.record)
+    == [0, 1, 0, 1, 0]
+}
+
+test "a copy is refused for its own faults, then for an unset key, and then for the limit" {
+  one = "&domain name='A', grid=1 /\n"
+  two = "{one}&domain name='B', grid=1 /\n"
+  expect complaint("{one}  &domain name='A', grid=, /") == "2:3 unset_key"
+  expect message("{one}  &domain name='A', grid=, /")
+    == "this copy of group domain leaves its key variable grid unset"
+  expect complaint("{two}&domain /") == "3:1 unset_key"
+  expect message("{two}&domain /") == "this copy of group domain leaves its key variable name unset"
+  expect complaint("&domain lev=5*1, name='A' grid(") == "1:13 too_many_values"
+  expect complaint("{two}&domain lev(5)=1 /") == "3:13 out_of_bounds"
+  expect complaint("{two}&domain top=1/3") == "3:15 bad_syntax"
+  expect complaint("{two}&domain name='B', grid=2 /") == "3:1 too_many_records"
+}
+
 test complaint {
   "&req /\n&req /\n&req / &req /\n&nope /"  => "3:8 too_many_records"
   "&req /\n&req /\n&req /\n $req item=1 $"  => "4:2 too_many_records"
@@ -116,4 +166,17 @@ test "a bad list is refused before any text is read" {
 
   expect parse_repeating(each("", "&"), declared, [req, bad]) fails refusal
     and refusal == Refusal(:bad_declaration, none, "repeating group `{bad.group}` {fault}")
+}
+
+test "a bad key variable is refused before any text is read" {
+  (key, fault) = each(
+    ("top", "has a key `top` that isn't a scalar integer, logical or string"),
+    ("lev", "has a key `lev` that isn't a scalar integer, logical or string"),
+    ("item", "has no variable `item` to use as a key"),
+    ("NAME", "names the key `NAME` twice"),
+  )
+
+  bad = RepeatingGroup { ..domain, keys: ["name", key] }
+  expect parse_repeating(each("", "&"), declared, [req, bad]) fails refusal
+    and refusal == Refusal(:bad_declaration, none, "repeating group `domain` {fault}")
 }
