@@ -1,8 +1,8 @@
-// Compares the library with a slow model of SPEC.md's rules, on generated texts. The model keeps
+// Compares the library with a slow model of NOTES.md's rules, on generated texts. The model keeps
 // elements by their indexes, and lists every element of a slice.
 
-import ./samples { Sample, samples }
-import /namelist { Assignment, Overwrite, Reading, Setting, parse }
+import ./samples { Sample, repeating_samples, samples }
+import /namelist { Assignment, Overwrite, Reading, Setting, parse, parse_repeating }
 import /src/refusal { Position, Problem }
 import /src/shape { Bounds }
 import /src/value { Value }
@@ -18,6 +18,9 @@ pub data Written {
 
 pub data Selector { from: Int, to: Int, stride: Int, is_range: Bool, position: Position }
 pub data Entry { count: Int, value: Value?, position: Position }
+
+// A copy of a group, whose name is in lower case, and the range of the assignments that it has.
+pub data WrittenCopy { group: Text, position: Position, first: Size, end: Size }
 
 pub data Fault { problem: Problem, position: Position? }
 
@@ -75,9 +78,16 @@ pub fn selected(shape: [Bounds], written: Written) -> List<Element> fails Fault 
 
 data Loss { earlier: Size, later: Size, offset: Size }
 
+// An element's variable, its record's number, and its indexes.
+type Cell = (Size, Size, Element)
+
+data Record { group: Text, position: Position, key: List<Value> }
+
 type Model {
-  // What each element holds, by its variable and its indexes.
-  held: Map<(Size, Element), Setting> = Map(),
+  records: List<Record> = [],
+  // The number of each assignment's record.
+  destinations: List<Size> = [],
+  held: Map<Cell, Setting> = Map(),
   settings: List<Setting> = [],
   // An item for each time that an element lost a value.
   losses: List<Loss> = [],
@@ -85,14 +95,49 @@ type Model {
 
 fn Model.new(sample: Sample) -> Model fails Fault {
   var model = Model {}
-  for assignment, written in sample.assignments {
-    model.apply(sample.declared[written.variable].shape, written, assignment)
+  for written in sample.copies {
+    // Reading the copy by itself shows its own faults, and its key.
+    var alone = Model {}
+    alone.apply_copy(sample, written, 0)
+    listed = sample.repeating.first_where(each => each.group.lower_ascii() == written.group)
+    key = (listed?.keys else []).map(name => alone.key_value(sample, written, name))
+
+    siblings = model.records.filter(record => record.group == written.group)
+    is_always_new = listed is not none and key.is_empty()
+    record = siblings.find_where(each => each.key == key and not is_always_new) else siblings.size
+    if listed?.limit == record {
+      fail Fault { problem: :too_many_records, position: written.position }
+    }
+
+    if record == siblings.size {
+      model.records.push(Record { group: written.group, position: written.position, key })
+    }
+
+    model.apply_copy(sample, written, record)
   }
 
   model
 }
 
-fn Model.apply(edit self, shape: [Bounds], written: Written, assignment: Size) fails Fault {
+fn Model.key_value(self, sample: Sample, written: WrittenCopy, name: Str) -> Value fails Fault {
+  for (variable, _, _), setting in @held {
+    if sample.declared[variable].name.equals_no_case_ascii(name) { return setting.value }
+  }
+
+  fail Fault { problem: :unset_key, position: written.position }
+}
+
+fn Model.apply_copy(edit self, sample: Sample, written_copy: WrittenCopy, record: Size)
+    fails Fault {
+  for assignment in written_copy.first..written_copy.end {
+    written = sample.assignments[assignment]
+    @apply(sample.declared[written.variable].shape, written, assignment, record)
+    @destinations.push(record)
+  }
+}
+
+fn Model.apply(edit self, shape: [Bounds], written: Written, assignment: Size, record: Size)
+    fails Fault {
   all = whole_array(shape)
   var left = selected(shape, written).reversed()
   for Entry { count, value: given, position } in written.entries {
@@ -102,7 +147,7 @@ fn Model.apply(edit self, shape: [Bounds], written: Written, assignment: Size) f
     @settings.push(setting)
     for place in places {
       element = place else fail Fault { problem: :too_many_values, position }
-      if @held.put((written.variable, element), setting) is some(lost) {
+      if @held.put((written.variable, record, element), setting) is some(lost) {
         offset = all.find(element) else panic("it's within the bounds")
         @losses.push(Loss { earlier: lost.assignment, later: assignment, offset })
       }
@@ -115,7 +160,7 @@ fn Model.assignments(self, sample: Sample) -> List<Assignment> {
     Written { variable, position, entries, .. } = sample.assignments[at]
     set_count = entries.filter(entry => entry.value is not none).sum(entry => entry.count)
     kept_count = @held.count((_, setting) => setting.assignment == at)
-    Assignment { variable, position, set_count, kept_count, record: 0 }
+    Assignment { variable, position, set_count, kept_count, record: @destinations[at] }
   })
 }
 
@@ -129,31 +174,44 @@ fn Model.overwrites(self) -> List<Overwrite> {
   overwrites.sorted_by(each => (each.later, each.earlier))
 }
 
-fn held_in(reading: Reading, sample: Sample) -> Map<(Size, Element), Setting> {
-  var held = Map<(Size, Element), Setting>()
+fn held_in(reading: Reading, sample: Sample) -> Map<Cell, Setting> {
+  var held = Map<Cell, Setting>()
   for variable, declaration in sample.declared {
-    for offset, element in whole_array(declaration.shape) {
-      id = reading.elements(variable)[offset] else continue
-      held[(variable, element)] = reading.settings()[id]
+    for record in 0..max(1, reading.records(declaration.group).size) {
+      for offset, element in whole_array(declaration.shape) {
+        id = reading.record_elements(variable, record)[offset] else continue
+        held[(variable, record, element)] = reading.settings()[id]
+      }
     }
   }
 
   held
 }
 
-test "values, positions, overwrites and refusals agree with the model" (seed: u64) {
-  for sample in samples(seed) {
+// Reads a text as the sample's launcher would.
+fn reading_of(text: Str, sample: Sample) -> Reading {
+  if sample.repeating.is_empty() { return parse(text, sample.declared) }
+  parse_repeating(text, sample.declared, sample.repeating)
+}
+
+test "records, values, positions, overwrites and refusals agree with the model" (seed: u64) {
+  for sample in samples(seed) + repeating_samples(seed) {
     model = Model(sample) catch fault {
-      expect parse(sample.text, sample.declared) fails refusal
+      expect reading_of(sample.text, sample) fails refusal
         and Fault { problem: refusal.problem, position: refusal.position } == fault
       continue
     }
 
-    reading = parse(sample.text, sample.declared)
+    reading = reading_of(sample.text, sample)
     expect held_in(reading, sample) == model.held
     expect reading.settings() == model.settings
     expect reading.assignments() == model.assignments(sample)
     expect reading.overwrites() == model.overwrites()
+    for variable, declaration in sample.declared {
+      records = model.records.filter(record => record.group == declaration.group.lower_ascii())
+      expect reading.records(declaration.group) == records.map(record => record.position)
+      expect reading.elements(variable) == reading.record_elements(variable, 0)
+    }
   }
 }
 
@@ -175,10 +233,10 @@ test "elements are numbered and named in the model's order" (seed: u64) {
 test "the compact text gives the model's values once each, and names their assignments" (
   seed: u64,
 ) {
-  for sample in samples(seed) {
+  for sample in samples(seed) + repeating_samples(seed) {
     model = Model(sample) catch _ { continue }
-    compact = parse(sample.text, sample.declared).compact().utf8_lossy()
-    again = parse(compact, sample.declared)
+    compact = reading_of(sample.text, sample).compact().utf8_lossy()
+    again = reading_of(compact, sample)
     held = held_in(again, sample)
     expect again.overwrites().is_empty()
     expect held.size == model.held.size
@@ -193,12 +251,12 @@ test "the compact text gives the model's values once each, and names their assig
       expect commented?.ends_with("! line {origin.line}, col {origin.column}") == true
     }
 
-    // Groups keep the text's order, and their variables have the declared one.
-    groups = Set.of(sample.groups).keys()
+    // Records keep the text's order, and their variables have the declared one.
+    groups = model.records.map(record => record.group)
     expect lines.filter_map(line => line.strip_prefix("&")).join(" ") == groups.join(" ")
+    expect groups.all(group => again.records(group).size == groups.count(each => each == group))
     order = again.assignments().map(each => {
-      group = groups.find(sample.declared[each.variable].group.lower_ascii())
-      (group else panic("the compact text has another group"), each.variable)
+      (again.records(sample.declared[each.variable].group)[each.record].line, each.variable)
     })
 
     expect order.is_sorted()
@@ -219,5 +277,25 @@ test "the samples have plenty of overwrites, and each kind of fault" {
   expect outcomes.count(outcome => outcome == "overwritten") >= 75
   for problem in ["too_many_values", "out_of_bounds", "bad_subscript"] {
     expect outcomes.count(outcome => outcome == problem) >= 10
+  }
+}
+
+test "the repeating samples have plenty of later records, amendments, and both of their faults" {
+  var outcomes = List<Text>()
+  for sample in repeating_samples(1, 300) {
+    model = Model(sample) catch fault {
+      outcomes.push(fault.problem.name)
+      continue
+    }
+
+    for written in sample.copies {
+      if written.first == written.end or model.destinations[written.first] == 0 { continue }
+      is_first = model.records.any(record => record.position == written.position)
+      outcomes.push(if is_first { "started" } else { "amended" })
+    }
+  }
+
+  for wanted in ["started", "amended", "unset_key", "too_many_records"] {
+    expect outcomes.count(outcome => outcome == wanted) >= 15
   }
 }

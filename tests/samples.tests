@@ -2,17 +2,18 @@
 // from those notes, so it needs no parser.
 
 import random { Rng }
-import ./model { Entry, Selector, Written, selected }
+import ./model { Entry, Selector, Written, WrittenCopy, selected }
 import /src/declarations { Declaration }
 import /src/refusal { Position }
+import /src/repeating { RepeatingGroup }
 import /src/shape { Bounds }
 import /src/value { Complex, Type, Value }
 
 pub data Sample {
   declared: List<Declaration>,
+  repeating: List<RepeatingGroup> = [],
   text: Text = "",
-  // The groups in the text, in lower case, and with any repeats.
-  groups: List<Text> = [],
+  copies: List<WrittenCopy> = [],
   assignments: List<Written> = [],
 }
 
@@ -21,7 +22,27 @@ pub fn samples(seed: u64, count: Size = 10) -> List<Sample> {
   List.filled_by(count, _ => draw_sample(edit rng))
 }
 
+// Most of their groups are listed, and they have more and shorter copies.
+pub fn repeating_samples(seed: u64, count: Size = 10) -> List<Sample> {
+  var rng = random.new(seed)
+  List.filled_by(count, _ => {
+    var sample = draw_declarations(edit rng)
+    for group in Set.of(sample.declared.map(each => each.group.lower_ascii())) {
+      if rng.below(4) > 0 { sample.list_group(edit rng, group) }
+    }
+
+    for _ in 0..rng.below(9) { sample.write_group(edit rng, 2) }
+    sample
+  })
+}
+
 fn draw_sample(edit rng: Rng) -> Sample {
+  var sample = draw_declarations(edit rng)
+  for _ in 0..1 + rng.below(3) { sample.write_group(edit rng, 6) }
+  sample
+}
+
+fn draw_declarations(edit rng: Rng) -> Sample {
   // Two groups have a variable `a`, and `t` is also a logical value.
   names = [("g", "a"), ("Out", "A"), ("G", "t"), ("out", "b%c")]
   var sample = Sample { declared: [] }
@@ -31,8 +52,21 @@ fn draw_sample(edit rng: Rng) -> Sample {
     sample.declared.push(Declaration { group, name, element_type, shape })
   }
 
-  for _ in 0..1 + rng.below(3) { sample.write_group(edit rng) }
   sample
+}
+
+// Lists a group as repeating, and declares up to two more variables to be its keys.
+fn Sample.list_group(edit self, edit rng: Rng, group: Str) {
+  var keys = List<Text>()
+  for at in 0..rng.below(3) {
+    element_type = one_of(edit rng, [Type.integer32, :integer64, :logical, :character(4)])
+    @declared.push(Declaration { group, name: "Key{at}", element_type, shape: [] })
+    keys.push(in_any_case(edit rng, "Key{at}"))
+  }
+
+  rng.shuffle(edit keys)
+  limit = one_of(edit rng, [1, 2, 3, 4, Int.max_value()])
+  @repeating.push(RepeatingGroup { group: in_any_case(edit rng, group), limit, keys })
 }
 
 pub fn one_of<T: Copy>(edit rng: Rng, choices: [T]) -> T { choices[rng.below(choices.size)] }
@@ -98,18 +132,35 @@ fn in_any_case(edit rng: Rng, name: Str) -> Text {
   if rng.below(2) == 0 { name.lower_ascii() } else { name.upper_ascii() }
 }
 
-fn Sample.write_group(edit self, edit rng: Rng) {
+fn Sample.write_group(edit self, edit rng: Rng, most_assignments: Size) {
   group = one_of(edit rng, @declared).group.lower_ascii()
   members = List
     .filled_by(@declared.size, at => at)
     .filter(at => @declared[at].group.lower_ascii() == group)
   (open, close) = one_of(edit rng, [("&", "/"), ("&", "&end"), ("$", "$END"), ("$", "$")])
 
-  _ = @write(edit rng, "{open}{in_any_case(edit rng, group)} ")
-  for _ in 0..rng.below(7) { @write_assignment(edit rng, one_of(edit rng, members)) }
+  position = @write(edit rng, "{open}{in_any_case(edit rng, group)} ")
+  first = @assignments.size
+
+  // Key variables get values before, between or after the others, and now and then one doesn't.
+  var keys = members.filter(at => @declared[at].name.starts_with("Key") and rng.below(20) > 0)
+  for _ in 0..rng.below(most_assignments + 1) {
+    if not keys.is_empty() and rng.below(2) == 0 { @write_key(edit rng, keys.remove(0)) }
+    @write_assignment(edit rng, one_of(edit rng, members))
+  }
+
+  for key in keys { @write_key(edit rng, key) }
   _ = @write(edit rng, close)
   @text.add(one_of(edit rng, [" ", "\n", "\n== R&D's notes ==\n"]))
-  @groups.push(group)
+  @copies.push(WrittenCopy { group, position, first, end: @assignments.size })
+}
+
+fn Sample.write_key(edit self, edit rng: Rng, variable: Size) {
+  declaration = @declared[variable]
+  position = @write(edit rng, "{in_any_case(edit rng, declaration.name)}=")
+  (spelling, value) = one_of(edit rng, spellings(declaration.element_type))
+  entry = Entry { count: 1, value, position: @write(edit rng, "{spelling} ") }
+  @assignments.push(Written { variable, position, entries: [entry] })
 }
 
 fn Sample.write_assignment(edit self, edit rng: Rng, variable: Size) {
