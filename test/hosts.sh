@@ -18,7 +18,7 @@ echo 'line 1, col 30: too many values: this assignment to drag has room for 3' |
 
 # Prints what the launcher reports as the value of a real.
 reported() {
-  echo "&physics drag = $1 /" | dist/launcher | awk 'NR == 1 { print $3 }'
+  echo "&physics drag = $1 /" | dist/launcher | awk 'NR == 1 { print $6 }'
 }
 
 test "$(reported 0.30000000000000004)" = 0.30000000000000004

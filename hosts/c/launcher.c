@@ -1,5 +1,5 @@
-// A small launcher. It reads a namelist from standard input, and prints each element with its source
-// line, the assignments that were overwritten, and the compact text.
+// A small launcher. It reads a namelist from standard input, and prints each element with its record
+// and source line, the assignments that were overwritten, and the compact text.
 
 #include "namelist.h"
 
@@ -10,21 +10,32 @@
 #define COUNT(array) (sizeof(array) / sizeof *(array))
 // A capacity of 0 tells the library that the memory is ours.
 #define TEXT(literal) {literal, sizeof(literal) - 1, 0}
-#define SHAPE(bounds) {bounds, COUNT(bounds), 0}
+#define LIST(array) {array, COUNT(array), 0}
 #define SCALAR {NULL, 0, 0}
 
 static namelist_Bounds levels_by_tiles[] = {{.lower = 0, .upper = 2}, {.lower = 1, .upper = 2}};
 static namelist_Bounds sites[] = {{.lower = 1, .upper = 3}};
+static namelist_Bounds levels[] = {{.lower = 1, .upper = 4}};
 
 static const namelist_Declaration declarations[] = {
     {.group = TEXT("physics"), .name = TEXT("dt"), .shape = SCALAR,
      .element_type = {.kind = namelist_Type_integer32}},
-    {.group = TEXT("physics"), .name = TEXT("drag"), .shape = SHAPE(levels_by_tiles),
+    {.group = TEXT("physics"), .name = TEXT("drag"), .shape = LIST(levels_by_tiles),
      .element_type = {.kind = namelist_Type_real64}},
-    {.group = TEXT("output"), .name = TEXT("sites"), .shape = SHAPE(sites),
+    {.group = TEXT("output"), .name = TEXT("sites"), .shape = LIST(sites),
      .element_type = {.kind = namelist_Type_character, .character = 16}},
-    {.group = TEXT("output"), .name = TEXT("hourly"), .shape = SHAPE(sites),
+    {.group = TEXT("output"), .name = TEXT("hourly"), .shape = LIST(sites),
      .element_type = {.kind = namelist_Type_logical}},
+    {.group = TEXT("domain"), .name = TEXT("name"), .shape = SCALAR,
+     .element_type = {.kind = namelist_Type_character, .character = 8}},
+    {.group = TEXT("domain"), .name = TEXT("lev"), .shape = LIST(levels),
+     .element_type = {.kind = namelist_Type_integer32}},
+};
+
+// Each domain is a record, and a later copy that has the same name amends it.
+static namelist_Text domain_keys[] = {TEXT("name")};
+static const namelist_RepeatingGroup repeating[] = {
+    {.group = TEXT("domain"), .limit = 100, .keys = LIST(domain_keys)},
 };
 
 // Returns NULL if the input can't be read.
@@ -73,19 +84,31 @@ static void print_value(const namelist_Value *value) {
   }
 }
 
-static void print_elements(const namelist_Reading *reading, size_t variable) {
+static void print_record_name(size_t variable, size_t record) {
+  namelist_Text group = declarations[variable].group;
+  printf("%.*s record %zu: ", (int)group.size, group.data, record);
+}
+
+static void print_elements(const namelist_Reading *reading, size_t variable, size_t record) {
   namelist_SettingSlice settings = namelist_Reading_settings(reading);
-  namelist_IntOrNoneSlice elements = namelist_Reading_elements(reading, variable);
+  namelist_IntOrNoneSlice elements = namelist_Reading_record_elements(reading, variable, record);
   for (size_t offset = 0; offset < elements.size; offset++) {
     if (!elements.data[offset].is_some) continue;  // The model keeps its own default.
 
     const namelist_Setting *setting = &settings.data[elements.data[offset].value];
     namelist_Text name = namelist_Reading_element_name(reading, variable, offset);
+    print_record_name(variable, record);
     printf("%.*s = ", (int)name.size, name.data);
     print_value(&setting->value);
     printf(" from line %" PRId64 "\n", setting->position.line);
     namelist_drop_Text(&name);
   }
+}
+
+static void print_variable(const namelist_Reading *reading, size_t variable) {
+  namelist_Text group = declarations[variable].group;
+  size_t count = namelist_Reading_records(reading, (namelist_Str){group.data, group.size}).size;
+  for (size_t record = 0; record < count; record++) print_elements(reading, variable, record);
 }
 
 static void print_overwrites(const namelist_Reading *reading) {
@@ -97,6 +120,7 @@ static void print_overwrites(const namelist_Reading *reading) {
     namelist_Assignment later = assignments.data[overwrite.later];
     namelist_Text first =
         namelist_Reading_element_name(reading, later.variable, overwrite.first_offset);
+    print_record_name(later.variable, later.record);
     printf("line %" PRId64 " overwrote %" PRId64 " of the %" PRId64 " set by line %" PRId64
            ", starting at %.*s\n",
            later.position.line, overwrite.element_count, earlier.set_count, earlier.position.line,
@@ -128,8 +152,9 @@ int main(void) {
     return 2;
   }
 
-  namelist_ReadingOrRefusal result = namelist_parse(
-      (namelist_Bytes){text, size}, (namelist_DeclarationSlice){declarations, COUNT(declarations)});
+  namelist_ReadingOrRefusal result = namelist_parse_repeating(
+      (namelist_Bytes){text, size}, (namelist_DeclarationSlice){declarations, COUNT(declarations)},
+      (namelist_RepeatingGroupSlice){repeating, COUNT(repeating)});
   free(text);
   if (result.kind == namelist_ReadingOrRefusal_failed) {
     print_refusal(&result.failed);
@@ -138,7 +163,7 @@ int main(void) {
   }
 
   for (size_t variable = 0; variable < COUNT(declarations); variable++) {
-    print_elements(&result.ok, variable);
+    print_variable(&result.ok, variable);
   }
 
   print_overwrites(&result.ok);
