@@ -8,6 +8,7 @@
 #include <stdio.h>
 #include <stdlib.h>
 #include <string.h>
+#include <time.h>
 
 #define COUNT(array) (sizeof(array) / sizeof *(array))
 #define DECLARE(variable, bounds, rank, ...)                          \
@@ -41,9 +42,12 @@ static namelist_Reading accepted(namelist_Bytes text, namelist_DeclarationSlice 
   return result.ok;
 }
 
-static const namelist_Value *value_at(const namelist_Reading *reading, int variable, size_t offset) {
-  namelist_IntOrNone held = namelist_Reading_elements(reading, variable).data[offset];
+static const namelist_Value *held_value(const namelist_Reading *reading, namelist_IntOrNone held) {
   return held.is_some ? &namelist_Reading_settings(reading).data[held.value].value : NULL;
+}
+
+static const namelist_Value *value_at(const namelist_Reading *reading, int variable, size_t offset) {
+  return held_value(reading, namelist_Reading_elements(reading, variable).data[offset]);
 }
 
 static bool is_same(const namelist_Value *a, const namelist_Value *b) {
@@ -325,6 +329,143 @@ static void test_the_caller_survives_a_memory_limit(void) {
   assert(namelist_TRY(&heap, namelist_parse(bytes_of(""), ALL(large))) == namelist_OUT_OF_MEMORY);
 }
 
+#define TEXT(literal) {literal, sizeof(literal) - 1, 0}
+#define MEMBER(its_group, variable, rank, ...)                                   \
+  {.group = TEXT(its_group), .name = TEXT(variable), .shape = {levels, rank, 0}, \
+   .element_type = {__VA_ARGS__}}
+
+static namelist_Bounds levels[] = {{1, 4}};
+
+enum { DT, ITEM, NAME, GRID, LEV, TOP };
+static const namelist_Declaration requests[] = {
+    [DT] = MEMBER("run", "dt", 0, .kind = namelist_Type_integer32),
+    [ITEM] = MEMBER("req", "item", 0, .kind = namelist_Type_integer32),
+    [NAME] = MEMBER("domain", "name", 0, .kind = namelist_Type_character, .character = 8),
+    [GRID] = MEMBER("domain", "grid", 0, .kind = namelist_Type_integer32),
+    [LEV] = MEMBER("domain", "lev", 1, .kind = namelist_Type_integer32),
+    [TOP] = MEMBER("domain", "top", 0, .kind = namelist_Type_real64),
+};
+
+static namelist_ReadingOrRefusal parse_requests(namelist_Bytes text, int64_t most_domains) {
+  namelist_Text keys[] = {TEXT("name"), TEXT("grid")};
+  const namelist_RepeatingGroup repeating[] = {
+      {.group = TEXT("req"), .limit = 3, .keys = {NULL, 0, 0}},
+      {.group = TEXT("domain"), .limit = most_domains, .keys = {keys, COUNT(keys), 0}},
+  };
+
+  return namelist_parse_repeating(text, ALL(requests),
+                                  (namelist_RepeatingGroupSlice){repeating, COUNT(repeating)});
+}
+
+static namelist_PositionSlice records_with(const namelist_Reading *reading, int variable) {
+  namelist_Text group = requests[variable].group;
+  return namelist_Reading_records(reading, (namelist_Str){group.data, group.size});
+}
+
+static void check_records_read_back(const namelist_Reading *reading, int64_t most_domains) {
+  namelist_U8List compact = namelist_Reading_compact(reading);
+  namelist_ReadingOrRefusal again =
+      parse_requests((namelist_Bytes){compact.data, compact.size}, most_domains);
+  namelist_drop_U8List(&compact);
+
+  assert(again.kind == namelist_ReadingOrRefusal_ok);
+  assert(namelist_Reading_overwrites(&again.ok).size == 0);
+  for (size_t variable = 0; variable < COUNT(requests); variable++) {
+    size_t count = records_with(reading, variable).size;
+    assert(records_with(&again.ok, variable).size == count);
+    for (size_t record = 0; record < count; record++) {
+      namelist_IntOrNoneSlice was = namelist_Reading_record_elements(reading, variable, record);
+      namelist_IntOrNoneSlice now = namelist_Reading_record_elements(&again.ok, variable, record);
+      for (size_t at = 0; at < was.size; at++) {
+        assert(is_same(held_value(reading, was.data[at]), held_value(&again.ok, now.data[at])));
+      }
+    }
+  }
+
+  namelist_drop_Reading(&again.ok);
+}
+
+static void test_many_records_are_amended_quickly(void) {
+  enum { RECORDS = 100000, LIMIT = 2000000000 };
+  char *text = malloc(RECORDS * 100), *end = text;
+  assert(text);
+  for (int n = 1; n <= RECORDS; n++) end += sprintf(end, "&domain name='A', grid=%d, lev=4*1 /\n", n);
+  for (int n = 1; n <= RECORDS; n++) {
+    end += sprintf(end, "&domain lev(2)=%d, grid=%d, name='A' /\n", n, n);
+  }
+
+  clock_t start = clock();
+  namelist_ReadingOrRefusal result = parse_requests(bytes_of(text), LIMIT);
+  free(text);
+  assert(result.kind == namelist_ReadingOrRefusal_ok);
+  check_records_read_back(&result.ok, LIMIT);
+  assert(clock() - start < 10 * CLOCKS_PER_SEC);
+
+  namelist_PositionSlice records = records_with(&result.ok, LEV);
+  assert(records.size == RECORDS && records.data[RECORDS - 1].line == RECORDS);
+  assert(namelist_Reading_overwrites(&result.ok).size == 3 * RECORDS);
+
+  namelist_IntOrNoneSlice last = namelist_Reading_record_elements(&result.ok, LEV, RECORDS - 1);
+  for (int at = 0; at < 4; at++) {
+    assert(last.data[at].is_some);
+    namelist_Setting setting = namelist_Reading_settings(&result.ok).data[last.data[at].value];
+    assert(setting.value.integer == (at == 1 ? RECORDS : 1));
+    assert(setting.position.line == (at == 1 ? 2 * RECORDS : RECORDS));
+  }
+
+  namelist_drop_Reading(&result.ok);
+}
+
+static void drop_result(namelist_ReadingOrRefusal *result) {
+  if (result->kind == namelist_ReadingOrRefusal_ok) {
+    namelist_drop_Reading(&result->ok);
+  } else {
+    namelist_drop_Refusal(&result->failed);
+  }
+}
+
+static bool is_about_records(namelist_Problem problem) {
+  return problem == namelist_Problem_unset_key || problem == namelist_Problem_too_many_records;
+}
+
+// A list only adds its own two kinds of refusal. Returns whether the text was read.
+static bool check_any_records(namelist_Bytes text) {
+  namelist_ReadingOrRefusal listed = parse_requests(text, 2);
+  namelist_ReadingOrRefusal merged = namelist_parse(text, ALL(requests));
+  bool is_read = listed.kind == namelist_ReadingOrRefusal_ok;
+  if (is_read) {
+    assert(merged.kind == namelist_ReadingOrRefusal_ok);
+    check_records_read_back(&listed.ok, 2);
+  } else if (is_about_records(listed.failed.problem)) {
+    assert(listed.failed.position.is_some && is_in_text(listed.failed.position.value, text));
+  } else {
+    assert(merged.kind == listed.kind && merged.failed.problem == listed.failed.problem);
+    assert(merged.failed.position.value.line == listed.failed.position.value.line);
+    assert(merged.failed.position.value.column == listed.failed.position.value.column);
+  }
+
+  drop_result(&listed);
+  drop_result(&merged);
+  return is_read;
+}
+
+static void test_spliced_records_are_read_or_refused(void) {
+  static const char original[] = "&req item=1 / &domain name='P', grid=1, lev=850,500,250 /\n"
+                                 "&run dt=600 /\n$REQ $end\n&domain name='p' grid=1 top=1d3 /\n"
+                                 "&req item=1 /\n&domain lev=,,200, name='P ', grid=+01 /\n";
+  static uint8_t text[sizeof original + MOST_EDITS * LONGEST_RUN];
+
+  int accepted_count = 0;
+  for (int round = 0; round < 200000; round++) {
+    size_t size = strlen(original);
+    memcpy(text, original, size);
+    for (int left = 1 + rand() % MOST_EDITS; left > 0; left--) size = splice(text, size);
+    accepted_count += check_any_records((namelist_Bytes){text, size});
+  }
+
+  assert(accepted_count > 1000);
+}
+
 int main(void) {
   test_each_type_reaches_c();
   test_reals_agree_with_libc();
@@ -337,4 +478,6 @@ int main(void) {
   test_a_large_field_is_read_in_full();
   test_no_rank_crashes_the_caller();
   test_the_caller_survives_a_memory_limit();
+  test_many_records_are_amended_quickly();
+  test_spliced_records_are_read_or_refused();
 }
