@@ -108,6 +108,9 @@ pub type Reading {
 
 // Applies the text's assignments in order. If any part of it is refused, nothing is returned.
 export fn parse(text: [u8], declarations: [Declaration]) -> Reading fails Refusal {
+  claim never panics except ["deep recursion"]
+  claim terminates
+
   parse_repeating(text, declarations, [])
 }
 

@@ -105,6 +105,11 @@ fn Reading.apply(edit self, variable: Size, record: Size, statement: Statement) 
 // Refuses what `apply` would, but needs no record. Returns the statement's last value, if it has
 // any.
 fn check_statement(declaration: Declaration, statement: Statement) -> Value? fails Refusal {
+  proved require is_countable(declaration.shape)
+
+  claim never panics except ["deep recursion"]
+  claim if succeeds and result is some(value) { declaration.element_type.holds(value) }
+
   section = declaration.section(statement)
   var settings = List<Setting>()
   runs = add_settings(edit settings, statement.items, 0, declaration)

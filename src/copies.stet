@@ -7,9 +7,26 @@ data Pending { variable: Size, statement: Statement, last_value: Value? }
 
 // All the copies of a group that isn't listed go to one record.
 fn Reading.read_merging_copy(edit self, edit scanner: Scanner, group: Name) fails Refusal {
+  proved require @variables.has_group(group.text)
+
+  claim never panics except ["deep recursion"]
+  claim identical(@variables, old @variables)
+  claim if succeeds {
+    scanner.rest.size <= old scanner.rest.size
+      and @history.map(applied => applied.statement)
+        == (old @history).map(applied => applied.statement) + statements_parsed()
+  }
+
+  claim before Reading.apply(_, variable, _, statement) {
+    (old @variables).declarations.get(variable) is some(declaration)
+      and declaration.is_named(group.text, statement.name.text)
+  }
+
   if @records.count(group.text) == 0 { _ = @start_record(group, []) }
   while next_statement(edit scanner, group) is some(statement) {
     decreases scanner.rest.size
+    invariant @history.map(applied => applied.statement)
+      == (old @history).map(applied => applied.statement) + statements_parsed()
 
     @apply(@variables.find(group, statement.name), 0, statement)
   }
@@ -23,9 +40,31 @@ fn Reading.read_repeating_copy(
   group: Name,
   repetition: Repetition,
 ) fails Refusal {
+  proved require @variables.has_group(group.text)
+  proved require repetition.fits(@variables.declarations)
+
+  claim never panics except ["deep recursion"]
+  claim identical(@variables, old @variables)
+  claim if succeeds {
+    scanner.rest.size <= old scanner.rest.size
+      and @history.map(applied => applied.statement)
+        == (old @history).map(applied => applied.statement) + statements_parsed()
+  }
+
+  claim before Reading.apply(_, variable, _, statement) {
+    (old @variables).declarations.get(variable) is some(declaration)
+      and declaration.is_named(group.text, statement.name.text)
+  }
+
   var pending = List<Pending>()
   while next_statement(edit scanner, group) is some(statement) {
     decreases scanner.rest.size
+    invariant pending.map(each => each.statement) == statements_parsed()
+    invariant every each in pending {
+      @variables.declarations.get(each.variable) is some(declaration)
+        and declaration.is_named(group.text, each.statement.name.text)
+        and if each.last_value is some(value) { declaration.element_type.holds(value) }
+    }
 
     variable = @variables.find(group, statement.name)
     last_value = check_statement(@variables.declarations[variable], statement)
@@ -34,7 +73,13 @@ fn Reading.read_repeating_copy(
 
   key = key_of(group, pending, repetition.keys)
   record = @choose_record(group, key, repetition.limit)
-  for Pending { variable, statement, .. } in pending { @apply(variable, record, statement) }
+  for at, each in pending {
+    invariant @history.map(applied => applied.statement)
+      == (old @history).map(applied => applied.statement)
+        + pending[..at].map(done => done.statement)
+
+    @apply(each.variable, record, each.statement)
+  }
 }
 
 // The last value that a copy gives each key variable.
@@ -55,6 +100,11 @@ fn key_of(group: Name, pending: [Pending], keys: [KeyVariable]) -> List<KeyValue
 
 fn Reading.choose_record(edit self, group: Name, key: [KeyValue], limit: Int) -> Size
     fails Refusal {
+  proved require @variables.has_group(group.text)
+
+  claim identical(@variables, old @variables) and identical(@history, old @history)
+  claim if succeeds { result < @records.count(group.text) }
+
   if @records.find(group.text, key) is some(record) { return record }
   if @records.count(group.text) >= limit {
     message = "too many records: group {group.text} has a limit of {limit}"
@@ -66,9 +116,28 @@ fn Reading.choose_record(edit self, group: Name, key: [KeyValue], limit: Int) ->
 
 // Adds a record that has nothing set, and returns its number.
 fn Reading.start_record(edit self, group: Name, key: [KeyValue]) -> Size {
+  proved require @variables.has_group(group.text)
+
+  claim never panics except ["deep recursion"]
+  claim identical(@variables, old @variables) and identical(@history, old @history)
+  claim result == (old @records).count(group.text) and @records.count(group.text) == result + 1
+
   record = @records.count(group.text)
   if record > 0 {
-    for variable in @variables.members(group.text) {
+    members = @variables.members(group.text)
+    for at, variable in members {
+      invariant @cells.size == old @cells.size
+      invariant every other, by_record in @cells {
+        was = (old @cells)[other]
+        if members[..at].has(other) {
+          by_record.size == was.size + 1
+            and by_record[..was.size] == was
+            and are_unset(by_record[was.size], @variables.declarations[other])
+        } else {
+          by_record == was
+        }
+      }
+
       @cells[variable].push(unset_cells(@variables.declarations[variable]))
     }
   }
@@ -78,5 +147,7 @@ fn Reading.start_record(edit self, group: Name, key: [KeyValue]) -> Size {
 }
 
 fn unset_cells(declaration: Declaration) -> List<SettingId?> {
+  claim are_unset(result, declaration)
+
   List<SettingId?>.filled(declaration.element_count(), none)
 }

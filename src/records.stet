@@ -27,6 +27,19 @@ pub type Records {
   // The number of each record that has a key, by its group and that key.
   by_key: Map<(Text, List<KeyValue>), Size>,
 }
+  // Every record is in that order once, after those of its group that have lower numbers.
+  claim every record in @in_order { record.number < @count(record.group) }
+  claim every group, positions in @by_group {
+    every number in 0..positions.size {
+      any record in @in_order { record.group == group and record.number == number }
+    }
+  }
+  claim every at, record in @in_order {
+    every earlier in 0..at {
+      @in_order[earlier].group != record.group or @in_order[earlier].number < record.number
+    }
+  }
+  claim every named, number in @by_key { number < @count(named.0) }
 
 pub fn Records.new() -> Records { Records { in_order: [], by_group: Map(), by_key: Map() } }
 
@@ -45,6 +58,13 @@ pub fn Records.find(self, group: Str, key: [KeyValue]) -> Size? {
 
 // Adds a record whose first copy opens here. If its key is empty, it's never found by that.
 pub fn Records.start(edit self, group: Name, key: [KeyValue]) {
+  claim @in_order
+    == old @in_order + [Record { group: group.text, number: (old self).count(group.text) }]
+  claim @positions(group.text) == (old self).positions(group.text) + [group.position]
+  claim every other: Text {
+    other == group.text or @positions(other) == (old self).positions(other)
+  }
+
   edit positions = @by_group.get_or_insert(group.text, [])
   @in_order.push(Record { group: group.text, number: positions.size })
   if not key.is_empty() { @by_key[(group.text, copy key)] = positions.size }

@@ -20,9 +20,19 @@ pub data Repetition { limit: Int, keys: List<KeyVariable> }
 // Its name as it was listed, and its index in the declarations.
 pub data KeyVariable { name: Text, variable: Size }
 
+pub spec fn Repetition.fits(self, declarations: [Declaration]) -> Bool {
+  every key in @keys {
+    declarations.get(key.variable) is some(declaration) and can_be_key(declaration)
+  }
+}
+
 // Returns each group's repetition, by its name in lower case.
 pub fn check_repeating(repeating: [RepeatingGroup], variables: Variables) -> Map<Text, Repetition>
     fails Refusal {
+  claim if succeeds {
+    every _, repetition in result { repetition.fits(variables.declarations) }
+  }
+
   var repetitions = Map<Text, Repetition>()
   for listed in repeating {
     group = listed.group.lower_ascii()

@@ -122,3 +122,7 @@ spec fn are_values_of(
       and identical(settings[id].value, value)
   }
 }
+
+spec fn are_unset(cells: [SettingId?], declaration: Declaration) -> Bool {
+  cells.size == element_count(declaration.shape) and every held in cells { held is none }
+}

@@ -26,7 +26,7 @@ pub type BadValue = wrong_type | out_of_range | too_long
 pub const digits = ascii_set("0123456789")
 
 // A C caller copies a value into its own variable, so it relies on the kind and the size.
-spec fn Type.holds(self, value: Value) -> Bool {
+pub spec fn Type.holds(self, value: Value) -> Bool {
   match self {
     :integer32 => value is :integer(number) and i32.min_value() <= number <= i32.max_value()
     :integer64 => value is :integer(_)
