@@ -1,7 +1,7 @@
 // Reads Fortran namelist text, and says which assignment set each array element.
 
 part src/apply, src/copies, src/pieces, src/rules
-part proofs/reading, proofs/overwrites, proofs/counts, proofs/compact
+part proofs/reading, proofs/overwrites, proofs/counts, proofs/compact, proofs/records
 
 import ./src/cover { cover, fill_exactly }
 import ./src/declarations { Declaration, Variables }
@@ -10,7 +10,8 @@ import ./src/fill {
   overruns, sets, slots,
 }
 import ./src/history {
-  Applied, blames_overrun, blames_value, is_readable, last_to_set, runs_past, slot_items,
+  Applied, blames_overrun, blames_value, is_last_value, is_readable, last_to_set, runs_past,
+  slot_items,
 }
 import ./src/items { Item }
 import ./src/parser { Name, Statement, next_group, next_statement }
@@ -91,6 +92,13 @@ pub type Reading {
     @variables.declarations.get(applied.variable) is some(declaration)
       and applied.record < @records.count(declaration.group.lower_ascii())
   }
+  // Every statement's record is among those that the compact text has.
+  claim every applied in @history {
+    any record in @records.in_order {
+      record.group == @variables.declarations[applied.variable].group.lower_ascii()
+        and record.number == applied.record
+    }
+  }
   claim every record in @records.in_order { @variables.has_group(record.group) }
   // Every statement was given the elements that its subscripts select, and stayed within them.
   claim every applied in @history { applied.is_valid(@variables.declarations) }
@@ -134,6 +142,15 @@ export fn parse_repeating(
       and declarations[variable].is_named(group.text, statement.name.text)
   }
 
+  // A copy merges unless its group is listed, and then it has the listed limit and key variables.
+  claim before Reading.read_merging_copy(_, _, group) {
+    every listed in repeating { listed.group.lower_ascii() != group.text }
+  }
+
+  claim before Reading.read_repeating_copy(_, _, group, repetition) {
+    repetition.is_listed(group.text, repeating, declarations)
+  }
+
   // A statement's refusal reaches the caller, and a text is refused only if one of its steps is.
   claim every Reading.apply failed refusal { fails given and given == refusal }
   claim every check_statement failed refusal { fails given and given == refusal }
@@ -142,12 +159,7 @@ export fn parse_repeating(
       or check_repeating failed _
       or next_group failed _
       or Variables.check_group failed _
-      or next_statement failed _
-      or Variables.find failed _
-      or check_statement failed _
-      or key_of failed _
-      or Reading.choose_record failed _
-      or Reading.apply failed _)
+      or is_copy_refused())
 
   // No text can crash it or hang it. Its recursion is only as deep as a declared rank, at most 15.
   claim never panics except ["deep recursion"]
@@ -160,6 +172,8 @@ export fn parse_repeating(
   while next_group(edit scanner) is some(group) {
     decreases scanner.rest.size
     invariant reading.history.map(applied => applied.statement) == statements_parsed()
+    invariant not is_copy_refused()
+    invariant not next_group failed _ and not Variables.check_group failed _
 
     reading.variables.check_group(group)
     if repetitions.get(group.text) is some(repetition) {
@@ -255,17 +269,10 @@ export fn Reading.overwrites(self) -> [Overwrite] {
 // element at most once, beside a comment that says where the assignment that set it is in the
 // original text.
 export fn Reading.compact(self) -> List<u8> {
-  // Each record is written once, in order, including every one that the text assigns to.
+  // Each record is written once, in order.
   claim Reading.write_record.calls.size == @records.in_order.size
   claim before Reading.write_record(_, _, record) {
     @records.in_order.get(Reading.write_record.calls.size) == record
-  }
-
-  claim every applied in @history {
-    any record in @records.in_order {
-      record.group == @variables.declarations[applied.variable].group.lower_ascii()
-        and record.number == applied.record
-    }
   }
 
   claim never uses Reading.write_variable except [Reading.write_record]

@@ -109,10 +109,27 @@ fn check_statement(declaration: Declaration, statement: Statement) -> Value? fai
 
   claim never panics except ["deep recursion"]
   claim if succeeds and result is some(value) { declaration.element_type.holds(value) }
+  claim if succeeds { is_last_value(result, declaration, statement.items) }
+
+  claim if not declaration.allows(statement.subscripts) {
+    fails refusal and declaration.blames_subscript(statement, refusal)
+  }
+
+  claim if declaration.allows(statement.subscripts)
+      and not is_readable(declaration, statement.items) {
+    fails refusal and blames_value(declaration, statement.items, refusal)
+  }
+
+  claim if declaration.section(statement) returns target
+      and is_readable(declaration, statement.items) {
+    fails == runs_past(statement.items, target.size)
+      and if fails refusal { blames_overrun(statement.items, target.size, refusal) }
+  }
 
   section = declaration.section(statement)
   var settings = List<Setting>()
   runs = add_settings(edit settings, statement.items, 0, declaration)
+  proof runs_overrun_as_items_do(runs, statement.items, settings, 0, declaration, section.size)
   if find_overrun(runs, section.size) is some(run) {
     fail too_many_values(declaration, section, statement.items[run])
   }
@@ -140,8 +157,15 @@ fn add_settings(
     are_runs_of(result, items, settings, assignment, declaration)
   }
 
+  claim if succeeds {
+    is_last_value(settings[old settings.size..].last()?.value, declaration, items)
+  }
+
   var runs = List<Run>()
-  for item in items {
+  for at, item in items {
+    invariant old settings.size <= settings.size
+      and is_last_value(settings[old settings.size..].last()?.value, declaration, items[..at])
+
     if item.literal is some(literal) {
       value = declaration.value(literal, item.position)
       runs.push(Run { count: item.count, setting: settings.size })

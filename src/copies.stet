@@ -17,10 +17,15 @@ fn Reading.read_merging_copy(edit self, edit scanner: Scanner, group: Name) fail
         == (old @history).map(applied => applied.statement) + statements_parsed()
   }
 
+  claim fails == is_copy_refused()
+  claim every Reading.apply failed refusal { fails given and given == refusal }
   claim before Reading.apply(_, variable, _, statement) {
     (old @variables).declarations.get(variable) is some(declaration)
       and declaration.is_named(group.text, statement.name.text)
   }
+
+  claim before Reading.apply(_, _, record) { record == 0 }
+  claim (Reading.start_record called) == ((old @records).count(group.text) == 0)
 
   if @records.count(group.text) == 0 { _ = @start_record(group, []) }
   while next_statement(edit scanner, group) is some(statement) {
@@ -32,8 +37,8 @@ fn Reading.read_merging_copy(edit self, edit scanner: Scanner, group: Name) fail
   }
 }
 
-// Nothing is applied until the copy's end, since only then is its key known. But each
-// statement is checked as it's read, so that its fault is refused before a later one's.
+// Nothing is applied until the copy's end, since only then is its key known. But each statement is
+// checked as it's read, so that its fault is refused before a later one's.
 fn Reading.read_repeating_copy(
   edit self,
   edit scanner: Scanner,
@@ -51,20 +56,40 @@ fn Reading.read_repeating_copy(
         == (old @history).map(applied => applied.statement) + statements_parsed()
   }
 
+  claim fails == is_copy_refused()
+  claim every Reading.apply failed refusal { fails given and given == refusal }
   claim before Reading.apply(_, variable, _, statement) {
     (old @variables).declarations.get(variable) is some(declaration)
       and declaration.is_named(group.text, statement.name.text)
+  }
+
+  claim every check_statement failed refusal { fails given and given == refusal }
+
+  // The key comes from the whole copy, and all its statements go to the record chosen by that key.
+  claim before key_of(_, checked, keys) {
+    last next_statement returned none
+      and checked.map(each => each.statement) == statements_parsed()
+      and keys == repetition.keys
+      and every each in checked { each.is_checked(group.text, (old @variables).declarations) }
+  }
+
+  claim before Reading.choose_record(_, its_group, its_key, limit) {
+    not Reading.choose_record called
+      and last key_of returned found
+      and its_group == group
+      and its_key == found
+      and limit == repetition.limit
+  }
+
+  claim before Reading.apply(_, _, its_record) {
+    last Reading.choose_record returned chosen and its_record == chosen
   }
 
   var pending = List<Pending>()
   while next_statement(edit scanner, group) is some(statement) {
     decreases scanner.rest.size
     invariant pending.map(each => each.statement) == statements_parsed()
-    invariant every each in pending {
-      @variables.declarations.get(each.variable) is some(declaration)
-        and declaration.is_named(group.text, each.statement.name.text)
-        and if each.last_value is some(value) { declaration.element_type.holds(value) }
-    }
+    invariant every each in pending { each.is_checked(group.text, @variables.declarations) }
 
     variable = @variables.find(group, statement.name)
     last_value = check_statement(@variables.declarations[variable], statement)
@@ -84,6 +109,13 @@ fn Reading.read_repeating_copy(
 
 // The last value that a copy gives each key variable.
 fn key_of(group: Name, pending: [Pending], keys: [KeyVariable]) -> List<KeyValue> fails Refusal {
+  claim succeeds == every key in keys { gives_a_value(pending, key.variable) }
+  claim if fails refusal { refusal.is_for(:unset_key, group.position) }
+  claim if succeeds {
+    result.size == keys.size
+      and every at, key in keys { is_last_given(result[at], pending, key.variable) }
+  }
+
   var values = List<KeyValue>()
   for key in keys {
     last = pending.last_where(each => each.variable == key.variable and each.last_value is not none)
@@ -105,6 +137,15 @@ fn Reading.choose_record(edit self, group: Name, key: [KeyValue], limit: Int) ->
   claim identical(@variables, old @variables) and identical(@history, old @history)
   claim if succeeds { result < @records.count(group.text) }
 
+  // A key that a record has is never refused, and any other starts the next record if there's room.
+  spec known = (old @records).find(group.text, key)
+  spec count = (old @records).count(group.text)
+  claim fails == (known is none and count >= limit)
+  claim if fails refusal { refusal.is_for(:too_many_records, group.position) }
+  claim if succeeds { result == (known else count) }
+  claim if succeeds and not key.is_empty() { @records.find(group.text, key) == result }
+  claim if known is not none { identical(@records, old @records) }
+
   if @records.find(group.text, key) is some(record) { return record }
   if @records.count(group.text) >= limit {
     message = "too many records: group {group.text} has a limit of {limit}"
@@ -121,6 +162,7 @@ fn Reading.start_record(edit self, group: Name, key: [KeyValue]) -> Size {
   claim never panics except ["deep recursion"]
   claim identical(@variables, old @variables) and identical(@history, old @history)
   claim result == (old @records).count(group.text) and @records.count(group.text) == result + 1
+  claim key.is_empty() or @records.find(group.text, key) == result
 
   record = @records.count(group.text)
   if record > 0 {

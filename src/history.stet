@@ -6,6 +6,7 @@ import ./parser { Statement }
 import ./refusal { Refusal }
 import ./section { Section }
 import ./shape { element_count }
+import ./value { Value }
 
 // A statement, with the variable that it names, the record that it went to, and the elements that
 // its subscripts select.
@@ -67,6 +68,17 @@ pub spec fn runs_past(items: [Item], room: Int) -> Bool {
 pub spec fn is_readable(declaration: Declaration, items: [Item]) -> Bool {
   every item in items {
     if item.literal is some(literal) { declaration.element_type.read(literal) succeeds }
+  }
+}
+
+// Whether it's the last of the items' values, or is none because they're all empty slots.
+pub spec fn is_last_value(found: Value?, declaration: Declaration, items: [Item]) -> Bool {
+  value = found else return every item in items { item.literal is none }
+  any at, item in items {
+    item.literal is some(literal)
+      and declaration.element_type.read(literal) returns given
+      and identical(value, given)
+      and every later in at + 1..items.size { items[later].literal is none }
   }
 }
 

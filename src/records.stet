@@ -10,6 +10,14 @@ pub data Record { group: Text, number: Size }
 // A key variable's value. A Value may be a real, so a Map can't be keyed by one.
 pub type KeyValue = integer(Int) | logical(Bool) | string(List<u8>)
 
+pub spec fn KeyValue.stands_for(self, value: Value) -> Bool {
+  match self {
+    :integer(number) => value is :integer(given) and given == number
+    :logical(is_true) => value is :logical(given) and given == is_true
+    :string(string) => value is :string(given) and given == string
+  }
+}
+
 pub fn KeyValue.new(value: Value) -> KeyValue {
   match value {
     :integer(number) => :integer(number)
@@ -39,7 +47,7 @@ pub type Records {
       @in_order[earlier].group != record.group or @in_order[earlier].number < record.number
     }
   }
-  claim every named, number in @by_key { number < @count(named.0) }
+  claim every named, number in @by_key { number < @count(named.0) and not named.1.is_empty() }
 
 pub fn Records.new() -> Records { Records { in_order: [], by_group: Map(), by_key: Map() } }
 
@@ -53,6 +61,8 @@ pub fn Records.positions(self, group: Str) -> [Position] {
 pub fn Records.count(self, group: Str) -> Size { @positions(group).size }
 
 pub fn Records.find(self, group: Str, key: [KeyValue]) -> Size? {
+  claim if key.is_empty() or @count(group) == 0 { result is none }
+
   @by_key.get((copy group, copy key))
 }
 
@@ -63,6 +73,15 @@ pub fn Records.start(edit self, group: Name, key: [KeyValue]) {
   claim @positions(group.text) == (old self).positions(group.text) + [group.position]
   claim every other: Text {
     other == group.text or @positions(other) == (old self).positions(other)
+  }
+
+  // Its key finds it from now on, and any other finds what it did before.
+  claim key.is_empty() or @find(group.text, key) == (old self).count(group.text)
+  claim every other: Text {
+    every other_key: List<KeyValue> {
+      (other == group.text and other_key == key)
+        or @find(other, other_key) == (old self).find(other, other_key)
+    }
   }
 
   edit positions = @by_group.get_or_insert(group.text, [])

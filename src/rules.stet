@@ -10,6 +10,16 @@ spec fn statements_parsed() -> [Statement] {
   })
 }
 
+// Whether one of the steps of reading a group's copy has failed.
+spec fn is_copy_refused() -> Bool {
+  next_statement failed _
+    or Variables.find failed _
+    or check_statement failed _
+    or key_of failed _
+    or Reading.choose_record failed _
+    or Reading.apply failed _
+}
+
 // The setting is this item of this assignment, read as the variable's type.
 spec fn Setting.is_from(self, item: Item, assignment: Int, declaration: Declaration) -> Bool {
   @assignment == assignment
@@ -125,4 +135,25 @@ spec fn are_values_of(
 
 spec fn are_unset(cells: [SettingId?], declaration: Declaration) -> Bool {
   cells.size == element_count(declaration.shape) and every held in cells { held is none }
+}
+
+// It has the variable that its statement names, and the last value that that gives.
+spec fn Pending.is_checked(self, group: Text, declarations: [Declaration]) -> Bool {
+  declarations.get(@variable) is some(declaration)
+    and declaration.is_named(group, @statement.name.text)
+    and is_last_value(@last_value, declaration, @statement.items)
+    and if @last_value is some(value) { declaration.element_type.holds(value) }
+}
+
+spec fn gives_a_value(pending: [Pending], variable: Int) -> Bool {
+  any each in pending { each.variable == variable and each.last_value is not none }
+}
+
+spec fn is_last_given(value: KeyValue, pending: [Pending], variable: Int) -> Bool {
+  any at, each in pending {
+    each.variable == variable
+      and each.last_value is some(given)
+      and value.stands_for(given)
+      and not gives_a_value(pending[at + 1..], variable)
+  }
 }
