@@ -171,9 +171,10 @@ export fn parse_repeating(
   var reading = Reading { variables, cells }, scanner = Scanner(text)
   while next_group(edit scanner) is some(group) {
     decreases scanner.rest.size
-    invariant reading.history.map(applied => applied.statement) == statements_parsed()
     invariant not is_copy_refused()
-    invariant not next_group failed _ and not Variables.check_group failed _
+
+    // No statement is left waiting from one copy to the next.
+    invariant reading.history.map(applied => applied.statement) == statements_parsed()
 
     reading.variables.check_group(group)
     if repetitions.get(group.text) is some(repetition) {

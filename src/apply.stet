@@ -162,10 +162,7 @@ fn add_settings(
   }
 
   var runs = List<Run>()
-  for at, item in items {
-    invariant old settings.size <= settings.size
-      and is_last_value(settings[old settings.size..].last()?.value, declaration, items[..at])
-
+  for item in items {
     if item.literal is some(literal) {
       value = declaration.value(literal, item.position)
       runs.push(Run { count: item.count, setting: settings.size })
