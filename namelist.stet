@@ -116,6 +116,19 @@ pub type Reading {
 
 // Applies the text's assignments in order. If any part of it is refused, nothing is returned.
 export fn parse(text: [u8], declarations: [Declaration]) -> Reading fails Refusal {
+  // It gives what `parse_repeating` does with an empty list, so all that one's claims cover it.
+  claim before parse_repeating(its_text, its_declarations, repeating) {
+    its_text == text and its_declarations == declarations and repeating.is_empty()
+  }
+
+  claim if succeeds {
+    last parse_repeating returned reading and identical(result, reading)
+  }
+
+  claim if fails given {
+    any parse_repeating failed refusal { given == refusal }
+  }
+
   claim never panics except ["deep recursion"]
   claim terminates
 
