@@ -1,5 +1,10 @@
 # Notes
 
+## Open question
+- May a broken string carry on in column 1? The ticket on 80 columns asks for three blanks on every
+  line that carries on an assignment, but inside quotes they'd become part of the value, and a path
+  would read back as another. So rules 6 and 11 win, and just those lines have no blanks added.
+
 ## Rules that always hold
 1. My values fill an array, or a slice of it, with the first index changing fastest.
 2. A later assignment wins only for the elements that it sets.
@@ -15,6 +20,8 @@
 11. Read with the same declarations and list, the compact text gives the same records in the same
     order, with exactly the same values.
 12. If I list no repeating groups, records change none of my answers, and don't slow me down.
+13. No line of the compact text is longer than 80 bytes, so long as my names have at most 63 characters.
+14. A compact text that fits in 80 columns with only its lists wrapped is wrapped nowhere else.
 
 ## Other rules
 - The copies of a group that isn't listed as repeating merge into one record, in order.
@@ -50,3 +57,8 @@
 - A lone `&` in a group is refused. It neither continues a line nor ends the group.
 - Setting an element again counts as an overwrite even if its value stays the same.
 - The compact text has records in the order that they first appear, and variables in the declared order.
+- If not even the first subscript fits beside its name, the compact text's line breaks after the `(`.
+- A name stays with its `(` or ` =`. One such as `config%dt` is a single name, for rule 13 too.
+- A string is broken if it would end past column 79 even on a new line, whether or not a comma follows.
+  It starts on a new line, and fills each but its last to column 80. A line stops short of that so as
+  not to split a doubled quote or a UTF-8 character, or to put the closing quote in column 80.
