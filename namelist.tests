@@ -265,13 +265,18 @@ test "a long list is wrapped, and still reads back" {
   expect again.settings().map(each => each.value) == reading.settings().map(each => each.value)
 }
 
-test "a line is wrapped only between values, and only if its comma wouldn't fit" {
+test "a value moves to a new line only if its comma wouldn't fit" {
   paths = [declare("p", :character(99), [(1, 3)])]
   size = each(60..90)
   first = "'{"x".repeat(size)}'"
   lines = parse("&g p = {first} 'y' 'a long one' /", paths).compact().utf8_lossy().lines()
-  both = " p = {first}, 'y',"
-  expect lines[1] == if both.size <= 80 { both } else { " p = {first}," }
+  alone = " p = {first},"
+  both = "{alone} 'y',"
+  if alone.size <= 80 {
+    expect lines[1] == if both.size <= 80 { both } else { alone }
+  } else {
+    expect lines[1..3] == [" p =", "   {first},"]
+  }
 }
 
 test "an array of Fortran's highest rank is read and written" {

@@ -5,9 +5,7 @@ import ./refusal { Position }
 import ./section { Steps, all_fit }
 import ./shape { Bounds }
 import ./value { Value }
-
-// Lists are wrapped here so that people can read them. A single value is never split.
-const line_width = 80
+import ./wrap { write_value, write_word }
 
 pub data Repeat { count: Size, value: Value }
 
@@ -29,7 +27,7 @@ pub fn add_value(edit repeats: List<Repeat>, value: Value) {
 
 pub fn write_group_start(edit out: List<u8>, group: Str) { out.extend("&{group}\n") }
 
-// Writes a line such as ` a(1:5:2) = 2*7, 8  ! line 3, col 2`.
+// Writes a line such as ` a(1:5:2) = 2*7, 8  ! line 3, col 2`, and wraps it if it's too long.
 pub fn write_assignment(
   edit out: List<u8>,
   declaration: Declaration,
@@ -41,22 +39,15 @@ pub fn write_assignment(
 
   claim never panics
 
-  var line_start = out.size
   out.extend(" {slice_name(declaration, axes)} =")
   for at, repeat in repeats {
     count = if repeat.count > 1 { "{repeat.count}*" } else { "" }
-    item = concat([" ", count, declaration.element_type.write(repeat.value)])
     if at > 0 { out.push(',') }
-    if at > 0 and out.size - line_start + item.size >= line_width {
-      out.push('\n')
-      line_start = out.size
-      out.extend("  ")
-    }
-
-    out.extend(item)
+    write_value(edit out, concat([count, declaration.element_type.write(repeat.value)]))
   }
 
-  out.extend("  ! line {origin.line}, col {origin.column}\n")
+  write_word(edit out, "  ", "! line {origin.line}, col {origin.column}")
+  out.push('\n')
 }
 
 fn slice_name(declaration: Declaration, axes: [Steps]) -> Text {

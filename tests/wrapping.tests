@@ -1,0 +1,56 @@
+// Cases of how the compact text is kept within 80 columns.
+
+import /namelist { parse }
+import /src/declarations { Declaration }
+import /src/shape { Bounds }
+import /src/value { Type }
+
+fn declare(name: Str, element_type: Type, shape: [Bounds]) -> Declaration {
+  Declaration { group: "g", name, element_type, shape }
+}
+
+const declared: List<Declaration> = [
+  declare("path", :character(200), []),
+  declare("lev", :integer32, [Bounds { lower: 1, upper: 30 }]),
+  declare("q", :integer32, List.filled(8, Bounds { lower: 1000000000, upper: 1000000001 })),
+]
+
+// The lines of the compact text that are inside its one group.
+fn wrapped(text: Str, declarations: [Declaration] = declared) -> List<Text> {
+  compact = parse(text, declarations).compact().into_text() else panic("a character was split")
+  inside = compact.strip_prefix("&g\n")?.strip_suffix("\n/\n") else panic("it's one group")
+  inside.split('\n').map(line => "{line}")
+}
+
+fn letters(count: Size) -> Text { "x".repeat(count) }
+
+test "a comment follows the last value only if it ends by column 80" {
+  nine = "10001,10002,10003,10004,10005,10006,10007,10008,10009"
+  expect wrapped("&g lev={nine} /") == [
+    " lev(1:9) = 10001, 10002, 10003, 10004, 10005, 10006, 10007, 10008, 10009",
+    "   ! line 1, col 4",
+  ]
+
+  expect wrapped("&g lev={nine},10010 /") == [
+    " lev(1:10) = 10001, 10002, 10003, 10004, 10005, 10006, 10007, 10008, 10009,",
+    "   10010  ! line 1, col 4",
+  ]
+
+  text = "&g path='{letters(53)}' /"
+  expect wrapped(text) == [" path = '{letters(53)}'  ! line 1, col 4"]
+  expect wrapped(text)[0].size == 80
+  expect wrapped("\n".repeat(9) + text) == [" path = '{letters(53)}'", "   ! line 10, col 4"]
+}
+
+test "a first value moves to a new line if it would end past column 79" {
+  expect wrapped("&g path='{letters(69)}' /") == [" path = '{letters(69)}'", "   ! line 1, col 4"]
+  expect wrapped("&g path='{letters(70)}' /")
+    == [" path =", "   '{letters(70)}'", "   ! line 1, col 4"]
+}
+
+const paths: List<Declaration> = [declare("p", :character(200), [Bounds { lower: 1, upper: 3 }])]
+
+test "a repeat count moves with its value" {
+  expect wrapped("&g p=3*'{letters(71)}' /", paths)
+    == [" p =", "   3*'{letters(71)}'", "   ! line 1, col 4"]
+}
