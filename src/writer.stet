@@ -39,7 +39,7 @@ pub fn write_assignment(
 
   claim never panics
 
-  out.extend(" {slice_name(declaration, axes)} =")
+  write_target(edit out, declaration, axes)
   for at, repeat in repeats {
     count = if repeat.count > 1 { "{repeat.count}*" } else { "" }
     if at > 0 { out.push(',') }
@@ -50,10 +50,20 @@ pub fn write_assignment(
   out.push('\n')
 }
 
-fn slice_name(declaration: Declaration, axes: [Steps]) -> Text {
+// Writes an assignment up to its `=`.
+fn write_target(edit out: List<u8>, declaration: Declaration, axes: [Steps]) {
   subscripts = List.filled_by(axes.size, at => subscript(axes[at], declaration.shape[at]))
-  if subscripts.all(each => each == ":") { return declaration.name }
-  "{declaration.name}({subscripts.join(",")})"
+  if subscripts.all(each => each == ":") {
+    out.extend(" {declaration.name} =")
+    return
+  }
+
+  // After a long name, even the first subscript may need a new line.
+  out.extend(" {declaration.name}(")
+  for at, text in subscripts {
+    ending = if at + 1 < subscripts.size { "," } else { ") =" }
+    write_word(edit out, "", "{text}{ending}")
+  }
 }
 
 fn subscript(axis: Steps, bounds: Bounds) -> Text {

@@ -54,3 +54,35 @@ test "a repeat count moves with its value" {
   expect wrapped("&g p=3*'{letters(71)}' /", paths)
     == [" p =", "   3*'{letters(71)}'", "   ! line 1, col 4"]
 }
+
+test "subscripts break after the last comma that fits" {
+  seven = "1000000000,".repeat(7)
+  lines = wrapped("&g q({seven}1000000000)=7 /")
+  expect lines == [" q({seven}", "   1000000000) = 7  ! line 1, col 4"] and lines[0].size == 80
+}
+
+// Sets one slice of an array whose name is this long, and shows that name as `a`.
+fn wrapped_slice(name_size: Size) -> List<Text> {
+  name = letters(name_size)
+  shape = [Bounds { lower: 1000000000, upper: 1000000002 }, Bounds { lower: 1, upper: 2 }]
+  wrapped("&g {name}(::2, 1)=7, 8 /", [declare(name, :integer32, shape)])
+    .map(line => line.replace(name, "a"))
+}
+
+test "the last subscript stays with its `) =`" {
+  expect wrapped_slice(50) == [" a(1000000000:1000000002:2,1) =", "   7, 8  ! line 1, col 4"]
+  expect wrapped_slice(each(51..55))
+    == [" a(1000000000:1000000002:2,", "   1) = 7, 8  ! line 1, col 4"]
+}
+
+test "if no comma fits, subscripts start on a new line" {
+  expect wrapped_slice(each(55, 63, 100))
+    == [" a(", "   1000000000:1000000002:2,1) = 7, 8  ! line 1, col 4"]
+}
+
+test "a name is never broken" {
+  name = letters(100)
+  long = [Declaration { ..declare(name, :integer32, []), group: name }]
+  expect parse("&{name}\n{name}=7 /", long).compact().utf8_lossy()
+    == "&{name}\n {name} =\n   7  ! line 2, col 1\n/\n"
+}
