@@ -274,8 +274,11 @@ test "a value moves to a new line only if its comma wouldn't fit" {
   both = "{alone} 'y',"
   if alone.size <= 80 {
     expect lines[1] == if both.size <= 80 { both } else { alone }
-  } else {
+  } else if "   {first},".size <= 80 {
     expect lines[1..3] == [" p =", "   {first},"]
+  } else {
+    expect lines[1] == " p =" and lines[2].size == min(80, "   {first}".size - 1)
+    expect lines[2..4].join("") == "   {first}, 'y', 'a long one'  ! line 1, col 4"
   }
 }
 

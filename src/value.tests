@@ -57,6 +57,14 @@ test "a real reads back bit for bit" (double: u64, single: u32) {
   expect reads_back(:real32, F64(F32.from_bits(single)))
 }
 
+test "a real takes at most 25 bytes, so that no number has to be broken" (double: u64, power: i8) {
+  // The longest are those that are just too near 1 to have an exponent.
+  for number in [F64.from_bits(double), -F64(double) * 2.0.powi(power)] {
+    expect Type.real64.write(:real(number)).size <= 25
+    expect Type.real32.write(:real(number)).size <= 25
+  }
+}
+
 test "zeros, infinities and NaN read back" {
   number = each(0.0, F64.from_bits(1 << 63), F64.infinity(), -F64.infinity(), F64.nan())
   expect reads_back(each(Type.real32, Type.real64), number)

@@ -86,3 +86,44 @@ test "a name is never broken" {
   expect parse("&{name}\n{name}=7 /", long).compact().utf8_lossy()
     == "&{name}\n {name} =\n   7  ! line 2, col 1\n/\n"
 }
+
+test "a string is broken only if it would end past column 79 of a new line" {
+  expect wrapped("&g p='{letters(74)}' 'y' /", paths)
+    == [" p(1:2) =", "   '{letters(74)}',", "   'y'  ! line 1, col 4"]
+  expect wrapped("&g p='{letters(75)}' 'y' /", paths)
+    == [" p(1:2) =", "   '{letters(75)}", "', 'y'  ! line 1, col 4"]
+}
+
+test "a broken string carries on in column 1, so that it gains no blanks" {
+  expect wrapped("&g path='{letters(200)}' /")
+    == [" path =", "   '{letters(76)}", letters(80), "{letters(44)}'  ! line 1, col 4"]
+  expect wrapped("&g p=3*'{letters(152)}' /", paths)
+    == [" p =", "   3*'{letters(74)}", "{letters(78)}'", "   ! line 1, col 4"]
+}
+
+test "a doubled quote or a UTF-8 character stays on one line" {
+  unit = each("''", "é", "€", "🌧")
+  fitting = letters(76 - unit.size)
+  expect wrapped("&g path='{fitting}{unit}y' /")
+    == [" path =", "   '{fitting}{unit}", "y'  ! line 1, col 4"]
+  expect wrapped("&g path='{fitting}x{unit}y' /")
+    == [" path =", "   '{fitting}x", "{unit}y'  ! line 1, col 4"]
+}
+
+test "a string of any length reads back, whatever its lines look like" {
+  for unit in ["''", "x''", " ", "/", "&g ", "! ", ",", `"`, "é"] {
+    for count in 0..200 / unit.size {
+      reading = parse("&g path='{unit.repeat(count)}x' lev=1 /", declared)
+      again = parse(reading.compact(), declared)
+      expect again.settings().map(each => each.value) == reading.settings().map(each => each.value)
+      expect reading.compact().lines().all(line => line.size <= 80)
+    }
+  }
+}
+
+test "the longest complex value fits on a new line" {
+  real = "-0.0000012345678901234567"
+  pairs = [declare(letters(63), :complex64, [Bounds { lower: 1, upper: 1000 }])]
+  expect wrapped("&g {letters(63)}=1000*({real},{real}) /", pairs)
+    == [" {letters(63)} =", "   1000*({real},{real})  ! line 1, col 4"]
+}
