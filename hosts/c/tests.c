@@ -64,9 +64,17 @@ static bool is_same(const namelist_Value *a, const namelist_Value *b) {
   }
 }
 
-// Checks that the compact text gives the same values, and returns its size.
+static void check_width(namelist_U8List text) {
+  for (size_t at = 0, column = 0; at < text.size; at++) {
+    column = text.data[at] == '\n' ? 0 : column + 1;
+    assert(column <= 80);
+  }
+}
+
+// Checks that the compact text fits in 80 columns and gives the same values, and returns its size.
 static size_t check_compact(const namelist_Reading *reading, namelist_DeclarationSlice declared) {
   namelist_U8List compact = namelist_Reading_compact(reading);
+  check_width(compact);
   size_t size = compact.size;
   namelist_Reading again = accepted((namelist_Bytes){compact.data, size}, declared);
   namelist_drop_U8List(&compact);
@@ -292,6 +300,25 @@ static void test_a_large_field_is_read_in_full(void) {
   namelist_drop_Reading(&reading);
 }
 
+static void test_a_huge_string_of_any_bytes_is_wrapped(void) {
+  enum { SIZE = 20000000 };
+  char *text = malloc(SIZE + 20), *end = text;
+  assert(text);
+  end += sprintf(end, "&g s = \"");
+  for (int at = 0; at < SIZE; at++) {
+    char byte = rand();
+    *end++ = byte == '"' || rand() % 4 == 0 ? '\'' : byte;
+  }
+
+  end += sprintf(end, "\" /");
+  const namelist_Declaration huge[] = {
+      DECLARE("s", NULL, 0, .kind = namelist_Type_character, .character = SIZE),
+  };
+
+  assert(check_any_text((namelist_Bytes){(const uint8_t *)text, end - text}, ALL(huge)));
+  free(text);
+}
+
 // A rank is either refused, or goes through every call that recurses on it.
 static void check_rank(size_t rank) {
   namelist_Bounds *shape = malloc((rank + 1) * sizeof *shape);
@@ -364,6 +391,7 @@ static namelist_PositionSlice records_with(const namelist_Reading *reading, int 
 
 static void check_records_read_back(const namelist_Reading *reading, int64_t most_domains) {
   namelist_U8List compact = namelist_Reading_compact(reading);
+  check_width(compact);
   namelist_ReadingOrRefusal again =
       parse_requests((namelist_Bytes){compact.data, compact.size}, most_domains);
   namelist_drop_U8List(&compact);
@@ -476,6 +504,7 @@ int main(void) {
   test_threads_share_a_reading();
   test_a_large_field_stays_compact();
   test_a_large_field_is_read_in_full();
+  test_a_huge_string_of_any_bytes_is_wrapped();
   test_no_rank_crashes_the_caller();
   test_the_caller_survives_a_memory_limit();
   test_many_records_are_amended_quickly();
