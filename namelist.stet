@@ -27,6 +27,7 @@ import ./src/shape {
   Bounds, array_order, element_at, element_count, indexes_of, is_countable, is_element, offset_of,
 }
 import ./src/value { Value }
+import ./src/wrap { Page }
 import ./src/writer { Repeat, add_value, slot_values, write_assignment, write_group_start }
 
 // A value in the text. One that has a repeat count is the setting of several elements.
@@ -293,15 +294,15 @@ export fn Reading.compact(self) -> List<u8> {
   claim never panics except ["deep recursion"]
   claim terminates
 
-  var out = List<u8>()
+  var out = Page()
 
   // A model reads its records one after another, so they keep their order, and an empty one stays.
   for record in @records.in_order { @write_record(edit out, record) }
 
-  out
+  out.into_bytes()
 }
 
-fn Reading.write_record(self, edit out: List<u8>, record: Record) {
+fn Reading.write_record(self, edit out: Page, record: Record) {
   proved require @records.in_order.has(record)
 
   // Each of its group's variables is written once, under that group's name, and from this record.
@@ -327,5 +328,6 @@ fn Reading.write_record(self, edit out: List<u8>, record: Record) {
     @write_variable(edit out, variable, record.number)
   }
 
-  out.extend("/\n")
+  out.add("/")
+  out.end_line()
 }

@@ -5,7 +5,7 @@ part of namelist
 // A slice of the compact text, and the assignment that set its elements.
 data Piece { assignment: Size, axes: List<Steps> }
 
-fn Reading.write_variable(self, edit out: List<u8>, variable: Size, record: Size) {
+fn Reading.write_variable(self, edit out: Page, variable: Size, record: Size) {
   require variable < @cells.size, record < @cells[variable].size
 
   spec declared = @variables.declarations[variable]

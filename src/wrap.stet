@@ -9,31 +9,51 @@ const last_value_column = line_width - 1
 const indent = "   "
 const quote: u8 = '\''
 
-// Writes a word after a gap if it would end by the last column, or else on a new line.
-pub fn write_word(edit out: List<u8>, gap: [u8], word: [u8], last_column: Size = line_width) {
-  if columns_used(out) + gap.size + word.size <= last_column {
-    out.extend(gap)
-  } else {
-    carry_on(edit out)
-  }
+// The text that's been written so far.
+pub type Page {
+  pub readonly bytes: List<u8>,
+  // Searching for this at each value would slow a long list down by about a quarter.
+  line_start: Size,
+}
 
-  out.extend(word)
+pub fn Page.new() -> Page { Page { bytes: [], line_start: 0 } }
+
+pub fn Page.into_bytes(take self) -> List<u8> { take @bytes }
+
+// Adds to the last line, however long that makes it.
+pub fn Page.add(edit self, text: [u8]) { @bytes.extend(text) }
+
+pub fn Page.end_line(edit self) {
+  @bytes.push('\n')
+  @line_start = @bytes.size
+}
+
+fn Page.carry_on(edit self) {
+  @end_line()
+  @add(indent)
+}
+
+// Writes a word after a gap if it would end by the last column, or else on a new line.
+pub fn Page.write_word(edit self, gap: [u8], word: [u8], last_column: Size = line_width) {
+  end_column = @bytes.size - @line_start + gap.size + word.size
+  if end_column <= last_column { @add(gap) } else { @carry_on() }
+  @add(word)
 }
 
 // Writes a value, which includes any repeat count.
-pub fn write_value(edit out: List<u8>, value: [u8]) {
+pub fn Page.write_value(edit self, value: [u8]) {
   if indent.size + value.size <= last_value_column {
-    write_word(edit out, " ", value, last_value_column)
+    @write_word(" ", value, last_value_column)
   } else {
     // Only a string is this long. A complex takes at most 71 bytes, with its repeat count.
-    carry_on(edit out)
-    write_broken_string(edit out, value)
+    @carry_on()
+    @write_broken_string(value)
   }
 }
 
 // A reader skips a line end inside quotes, but would keep an indent as part of the string. So the
 // lines after the first start in column 1.
-fn write_broken_string(edit out: List<u8>, value: [u8]) {
+fn Page.write_broken_string(edit self, value: [u8]) {
   var rest = value, room = line_width - indent.size, quote_count = 0
 
   // The last piece leaves room for a comma, and has at least the closing quote.
@@ -47,21 +67,11 @@ fn write_broken_string(edit out: List<u8>, value: [u8]) {
       quote_count -= 1
     }
 
-    out.extend(piece)
-    out.push('\n')
+    @add(piece)
+    @end_line()
     rest = rest[piece.size..]
     room = line_width
   }
 
-  out.extend(rest)
-}
-
-fn carry_on(edit out: List<u8>) {
-  out.push('\n')
-  out.extend(indent)
-}
-
-fn columns_used(out: [u8]) -> Size {
-  line_end = out.find_last('\n') else return out.size
-  out.size - line_end - 1
+  @add(rest)
 }

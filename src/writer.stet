@@ -5,7 +5,7 @@ import ./refusal { Position }
 import ./section { Steps, all_fit }
 import ./shape { Bounds }
 import ./value { Value }
-import ./wrap { write_value, write_word }
+import ./wrap { Page }
 
 pub data Repeat { count: Size, value: Value }
 
@@ -25,11 +25,14 @@ pub fn add_value(edit repeats: List<Repeat>, value: Value) {
   }
 }
 
-pub fn write_group_start(edit out: List<u8>, group: Str) { out.extend("&{group}\n") }
+pub fn write_group_start(edit out: Page, group: Str) {
+  out.add("&{group}")
+  out.end_line()
+}
 
 // Writes a line such as ` a(1:5:2) = 2*7, 8  ! line 3, col 2`, and wraps it if it's too long.
 pub fn write_assignment(
-  edit out: List<u8>,
+  edit out: Page,
   declaration: Declaration,
   axes: [Steps],
   repeats: [Repeat],
@@ -42,27 +45,27 @@ pub fn write_assignment(
   write_target(edit out, declaration, axes)
   for at, repeat in repeats {
     count = if repeat.count > 1 { "{repeat.count}*" } else { "" }
-    if at > 0 { out.push(',') }
-    write_value(edit out, concat([count, declaration.element_type.write(repeat.value)]))
+    if at > 0 { out.add(",") }
+    out.write_value(concat([count, declaration.element_type.write(repeat.value)]))
   }
 
-  write_word(edit out, "  ", "! line {origin.line}, col {origin.column}")
-  out.push('\n')
+  out.write_word("  ", "! line {origin.line}, col {origin.column}")
+  out.end_line()
 }
 
 // Writes an assignment up to its `=`.
-fn write_target(edit out: List<u8>, declaration: Declaration, axes: [Steps]) {
+fn write_target(edit out: Page, declaration: Declaration, axes: [Steps]) {
   subscripts = List.filled_by(axes.size, at => subscript(axes[at], declaration.shape[at]))
   if subscripts.all(each => each == ":") {
-    out.extend(" {declaration.name} =")
+    out.add(" {declaration.name} =")
     return
   }
 
   // After a long name, even the first subscript may need a new line.
-  out.extend(" {declaration.name}(")
+  out.add(" {declaration.name}(")
   for at, text in subscripts {
     ending = if at + 1 < subscripts.size { "," } else { ") =" }
-    write_word(edit out, "", "{text}{ending}")
+    out.write_word("", "{text}{ending}")
   }
 }
 
