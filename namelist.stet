@@ -27,7 +27,7 @@ import ./src/shape {
   Bounds, array_order, element_at, element_count, indexes_of, is_countable, is_element, offset_of,
 }
 import ./src/value { Value }
-import ./src/wrap { Page }
+import ./src/wrap { Page, fits }
 import ./src/writer { Repeat, add_value, slot_values, write_assignment, write_group_start }
 
 // A value in the text. One that has a repeat count is the setting of several elements.
@@ -282,7 +282,7 @@ export fn Reading.overwrites(self) -> [Overwrite] {
 
 // Writes a namelist that gives the same final values, with one copy for each record. It sets each
 // element at most once, beside a comment that says where the assignment that set it is in the
-// original text.
+// original text. No line is longer than 80 bytes, so long as no name is longer than 63.
 export fn Reading.compact(self) -> List<u8> {
   // Each record is written once, in order.
   claim Reading.write_record.calls.size == @records.in_order.size
@@ -290,6 +290,7 @@ export fn Reading.compact(self) -> List<u8> {
     @records.in_order.get(Reading.write_record.calls.size) == record
   }
 
+  claim if have_standard_names(@variables.declarations) { fits(result) }
   claim never uses Reading.write_variable except [Reading.write_record]
   claim never panics except ["deep recursion"]
   claim terminates
@@ -297,7 +298,11 @@ export fn Reading.compact(self) -> List<u8> {
   var out = Page()
 
   // A model reads its records one after another, so they keep their order, and an empty one stays.
-  for record in @records.in_order { @write_record(edit out, record) }
+  for record in @records.in_order {
+    invariant if have_standard_names(@variables.declarations) { out.has_fitting_lines() }
+
+    @write_record(edit out, record)
+  }
 
   out.into_bytes()
 }
@@ -318,9 +323,13 @@ fn Reading.write_record(self, edit out: Page, record: Record) {
       and group == record.group
   }
 
+  spec should_fit = (old out).has_fitting_lines() and have_standard_names(@variables.declarations)
+  claim if should_fit { out.has_fitting_lines() }
+
   write_group_start(edit out, record.group)
   members = @variables.members(record.group)
   for at, variable in members {
+    invariant if should_fit { out.has_fitting_lines() }
     invariant every other in 0..@variables.declarations.size {
       (Reading.write_variable(variable: other) called) == members[..at].has(other)
     }

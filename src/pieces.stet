@@ -28,12 +28,17 @@ fn Reading.write_variable(self, edit out: Page, variable: Size, record: Size) {
       and slot_values(repeats).size == slot_count(axes)
   }
 
+  claim if (old out).has_fitting_lines() and declared.name.size <= 63 { out.has_fitting_lines() }
   claim never panics except ["deep recursion"]
 
   declaration = @variables.declarations[variable]
   cells = @cells[variable][record]
 
   for piece in pieces(declaration.shape, cells, @settings) {
+    invariant if (old out).has_fitting_lines() and declared.name.size <= 63 {
+      out.has_fitting_lines()
+    }
+
     repeats = values_in(declaration.shape, piece.axes, cells, @settings)
     origin = @assignments[piece.assignment].position
     write_assignment(edit out, declaration, piece.axes, repeats, origin)

@@ -157,3 +157,8 @@ spec fn is_last_given(value: KeyValue, pending: [Pending], variable: Int) -> Boo
       and not gives_a_value(pending[at + 1..], variable)
   }
 }
+
+// No group or variable has a longer name than Fortran allows.
+spec fn have_standard_names(declarations: [Declaration]) -> Bool {
+  every declaration in declarations { declaration.group.size <= 63 and declaration.name.size <= 63 }
+}

@@ -5,7 +5,7 @@ import ./refusal { Position }
 import ./section { Steps, all_fit }
 import ./shape { Bounds }
 import ./value { Value }
-import ./wrap { Page }
+import ./wrap { Page, fits }
 
 pub data Repeat { count: Size, value: Value }
 
@@ -26,6 +26,8 @@ pub fn add_value(edit repeats: List<Repeat>, value: Value) {
 }
 
 pub fn write_group_start(edit out: Page, group: Str) {
+  claim if (old out).has_fitting_lines() and group.size <= 63 { out.has_fitting_lines() }
+
   out.add("&{group}")
   out.end_line()
 }
@@ -40,10 +42,15 @@ pub fn write_assignment(
 ) {
   proved require all_fit(declaration.shape, axes)
 
+  claim if (old out).has_fitting_lines() and declaration.name.size <= 63 { out.has_fitting_lines() }
   claim never panics
 
   write_target(edit out, declaration, axes)
   for at, repeat in repeats {
+    invariant if (old out).has_fitting_lines() and declaration.name.size <= 63 {
+      fits(out.bytes) and (at == 0 or out.columns_used() <= 79)
+    }
+
     count = if repeat.count > 1 { "{repeat.count}*" } else { "" }
     if at > 0 { out.add(",") }
     out.write_value(concat([count, declaration.element_type.write(repeat.value)]))
@@ -55,6 +62,8 @@ pub fn write_assignment(
 
 // Writes an assignment up to its `=`.
 fn write_target(edit out: Page, declaration: Declaration, axes: [Steps]) {
+  claim if (old out).has_fitting_lines() and declaration.name.size <= 63 { fits(out.bytes) }
+
   subscripts = List.filled_by(axes.size, at => subscript(axes[at], declaration.shape[at]))
   if subscripts.all(each => each == ":") {
     out.add(" {declaration.name} =")
@@ -64,12 +73,17 @@ fn write_target(edit out: Page, declaration: Declaration, axes: [Steps]) {
   // After a long name, even the first subscript may need a new line.
   out.add(" {declaration.name}(")
   for at, text in subscripts {
+    invariant if (old out).has_fitting_lines() and declaration.name.size <= 63 { fits(out.bytes) }
+
     ending = if at + 1 < subscripts.size { "," } else { ") =" }
     out.write_word("", "{text}{ending}")
   }
 }
 
 fn subscript(axis: Steps, bounds: Bounds) -> Text {
+  // It has at most three numbers of 20 bytes, and two colons.
+  claim result.size <= 62
+
   if axis.stride == 1 and axis.count == bounds.extent() { return ":" }
   if axis.count == 1 { return "{axis.first}" }
 
