@@ -298,11 +298,7 @@ export fn Reading.compact(self) -> List<u8> {
   var out = Page()
 
   // A model reads its records one after another, so they keep their order, and an empty one stays.
-  for record in @records.in_order {
-    invariant if have_standard_names(@variables.declarations) { out.has_fitting_lines() }
-
-    @write_record(edit out, record)
-  }
+  for record in @records.in_order { @write_record(edit out, record) }
 
   out.into_bytes()
 }

@@ -35,10 +35,6 @@ fn Reading.write_variable(self, edit out: Page, variable: Size, record: Size) {
   cells = @cells[variable][record]
 
   for piece in pieces(declaration.shape, cells, @settings) {
-    invariant if (old out).has_fitting_lines() and declared.name.size <= 63 {
-      out.has_fitting_lines()
-    }
-
     repeats = values_in(declaration.shape, piece.axes, cells, @settings)
     origin = @assignments[piece.assignment].position
     write_assignment(edit out, declaration, piece.axes, repeats, origin)

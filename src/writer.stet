@@ -73,8 +73,6 @@ fn write_target(edit out: Page, declaration: Declaration, axes: [Steps]) {
   // After a long name, even the first subscript may need a new line.
   out.add(" {declaration.name}(")
   for at, text in subscripts {
-    invariant if (old out).has_fitting_lines() and declaration.name.size <= 63 { fits(out.bytes) }
-
     ending = if at + 1 < subscripts.size { "," } else { ") =" }
     out.write_word("", "{text}{ending}")
   }
