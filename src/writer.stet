@@ -51,9 +51,9 @@ pub fn write_assignment(
       fits(out.bytes) and (at == 0 or out.columns_used() <= 79)
     }
 
-    count = if repeat.count > 1 { "{repeat.count}*" } else { "" }
     if at > 0 { out.add(",") }
-    out.write_value(concat([count, declaration.element_type.write(repeat.value)]))
+    value = declaration.element_type.write(repeat.value)
+    out.write_value(if repeat.count > 1 { concat(["{repeat.count}*", value]) } else { value })
   }
 
   out.write_word("  ", "! line {origin.line}, col {origin.column}")
