@@ -1,5 +1,5 @@
 // Draws lines from the parts that a list has, and puts them before, between and after generated
-// groups. One that has nothing but values is refused, and any other changes nothing.
+// groups. One that has an assignment or nothing but values is refused, and prose changes nothing.
 
 import random { Rng }
 import ./samples { Sample, one_of, samples }
@@ -128,5 +128,59 @@ test "a line of nothing but empty slots is skipped" (seed: u64) {
   for gap in draw_gaps(edit rng, seed) {
     line = draw_line(edit rng, draw_slots(edit rng) + [one_of(edit rng, empty_slots)])
     expect gap.read_with(line) == gap.read_with("")
+  }
+}
+
+const blanks: List<Text> = [" ", "\t", "\u{b}", "\u{c}"]
+
+fn draw_blanks(edit rng: Rng) -> Text {
+  List.filled_by(rng.below(3), _ => one_of(edit rng, blanks)).join("")
+}
+
+// It may hold anything but a line end, and often has what would mean something outside a string.
+fn draw_string(edit rng: Rng) -> Text {
+  marks: List<Text> = ["!", "!", "'", `"`, "=", "/", "&g", ",", " "]
+  contents = List.filled_by(rng.below(6), _ => {
+    if rng.below(2) == 0 { one_of(edit rng, marks) } else { "{Char(u8(rng.below(256)))}" }
+  })
+
+  quote: Text = one_of(edit rng, ["'", `"`])
+  inside = contents.filter(each => each != "\r" and each != "\n").join("")
+  one_of(edit rng, ["", "2*"]) + quote + inside.replace(quote, quote + quote) + quote
+}
+
+// Any number of whole values and empty slots, each with a separator after it.
+fn draw_leading_values(edit rng: Rng) -> Text {
+  var parts = draw_list(edit rng) + List.filled_by(3, _ => draw_string(edit rng))
+  rng.shuffle(edit parts)
+  parts.truncate(rng.below(parts.size + 1))
+  parts.map(each => each + one_of(edit rng, blanks + [","]) + draw_blanks(edit rng)).join("")
+}
+
+fn draw_assignment(edit rng: Rng, before_equals: Str = "") -> Text {
+  name: Text = one_of(edit rng, ["dt", "T", "nan", "b%c"])
+  subscripts: Text = one_of(edit rng, ["", "", "(2)", "(1,2)", "(::2, :)"])
+  words: List<Text> = [name, subscripts, before_equals, "=", draw_value(edit rng)]
+  words.map(word => word + draw_blanks(edit rng)).join("")
+}
+
+test "a line of whole values and then an assignment is refused where it starts" (seed: u64) {
+  var rng = random.new(seed)
+  for gap in draw_gaps(edit rng, seed) {
+    indent = draw_blanks(edit rng)
+    before_equals = one_of(edit rng, ["", "", "\n", "! it's\n"])
+    line = indent + draw_leading_values(edit rng) + draw_assignment(edit rng, before_equals)
+    start = Position { line: gap.before.count("\n") + 1, column: indent.size + 1 }
+    expect gap.read_with(line) fails refusal
+      and refusal.problem == :bad_syntax
+      and refusal.position == start
+  }
+}
+
+test "after a word that isn't a value, a `!` starts a comment even between quotes" (seed: u64) {
+  var rng = random.new(seed)
+  for gap in draw_gaps(edit rng, seed) {
+    words = draw_list(edit rng) + [one_of(edit rng, other_words), "'a!'", draw_assignment(edit rng)]
+    expect gap.read_with(words.join(" ")) == gap.read_with("")
   }
 }
