@@ -22,6 +22,8 @@
 12. If I list no repeating groups, records change none of my answers, and don't slow me down.
 13. No line of the compact text is longer than 80 bytes, so long as my names have at most 63 characters.
 14. A compact text that fits in 80 columns with only its lists wrapped is wrapped nowhere else.
+15. If a line of whole values and then an assignment ends up outside its group, I'm told where it is,
+    whatever its strings hold and whichever blanks it uses.
 
 ## Other rules
 - The copies of a group that isn't listed as repeating merge into one record, in order.
@@ -51,6 +53,7 @@
 - Outside a group, `Inf`, `NaN`, `T` and `true` are values too, so a title of just such a word is
   refused. Values that follow an end mark on their line, as in `&end 3, 4`, are skipped as prose, and
   so are those beside a no-break space, or before a zero byte that ends their line.
+- A blank is a space, a tab, a vertical tab or a form feed, inside a group or out.
 - A line, and so a comment, ends at LF, CR LF or CR alone. Columns don't count a byte order mark.
 - UTF-16 and UTF-32 are refused, as is any prose with a zero byte before the end of its line.
 - On the line that ends a group, only a comment or another group may follow, so `dt = 1/3` is refused.

@@ -8,6 +8,7 @@ import ./value { Literal, digits }
 pub data Item { position: Position, count: Int, literal: Literal? } where count >= 1
 
 const group_ends = ascii_set("/&$")
+const separators = ascii_set_where(c => c is ' ' | 9..=13 | ',')
 const item_ends = ascii_set_where(c => c is ' ' | 9..=13 | ',' | '!' | '/' | '&' | '$')
 const complex_part_ends = ascii_set_where(c => item_ends.has(c) or c == ')')
 
@@ -33,21 +34,26 @@ pub fn parse_items(edit scanner: Scanner) -> List<Item> fails Refusal {
   }
 }
 
-// Moves up to the end of a group, keeping nothing. Returns false if there's no value on the way, or
-// if there's anything besides values and empty slots.
+// Moves past values, empty slots and blanks, keeping nothing. It stops before anything else, even a
+// comment. Returns false if there was no value on the way.
 pub fn skip_values(edit scanner: Scanner) -> Bool {
+  claim scanner.rest.size <= old scanner.rest.size
+
   var has_value = false
   loop {
     decreases scanner.rest.size
 
-    scanner.skip_blanks()
-    if is_at(scanner, group_ends) { return has_value }
-    if scanner.accept(',') { continue }
+    scanner.advance(scanner.rest.skip(0, separators))
+    if is_at(scanner, item_ends) { return has_value }
 
-    item = parse_item(edit scanner) catch _ { return false }
-    literal = item.literal else continue
-    if not literal.is_value() { return false }
-    has_value = true
+    var ahead = copy scanner
+    item = parse_item(edit ahead) catch _ { return has_value }
+    if item.literal is some(literal) {
+      if not literal.is_value() { return has_value }
+      has_value = true
+    }
+
+    scanner = ahead
   }
 }
 

@@ -36,11 +36,10 @@ pub fn next_group(edit scanner: Scanner) -> Name? fails Refusal {
       text = scanner.name() else fail scanner.expected("a group's name")
       if text != "end" { return Name { text, position } }  // Some files have both `/` and `&end`.
       end_mark_line = position.line
-    } else if position.line != end_mark_line and is_at_line_of_values(scanner) {
-      // They may be the rest of a list whose group was ended too early.
-      fail Refusal(:bad_syntax, position, "these values are outside any group")
+    } else if position.line == end_mark_line {
+      skip_prose(edit scanner, values_size: 0)
     } else {
-      skip_prose(edit scanner)
+      skip_line(edit scanner)
     }
   }
 }
@@ -112,24 +111,42 @@ fn is_at_end_mark(scanner: Scanner) -> Bool {
   accept_group_mark(edit ahead) and ahead.name() == "end"
 }
 
-// Whether this line has nothing but values, then perhaps a group's end, and perhaps a comment.
-fn is_at_line_of_values(scanner: Scanner) -> Bool {
-  var line = scanner.rest_of_line()
-  if not skip_values(edit line) { return false }
+// Moves past a whole line that's outside any group.
+fn skip_line(edit scanner: Scanner) fails Refusal {
+  claim if succeeds {
+    scanner.rest.size <= old scanner.rest.size - old scanner.rest.find_in_or_end(prose_ends)
+  }
 
-  ending = line.word(prose_ends).trim_end_chars(blanks).utf8_lossy().lower_ascii()
-  match ending {
+  line = scanner.rest_of_line()
+  var after_values = copy line
+  if skip_values(edit after_values) and is_list_ending(after_values.rest) {
+    // They may be the rest of a list whose group was ended too early.
+    fail Refusal(:bad_syntax, scanner.position, "these values are outside any group")
+  }
+
+  skip_prose(edit scanner, values_size: line.rest.size - after_values.rest.size)
+}
+
+// Whether the rest of a line has nothing but perhaps a group's end, and then perhaps a comment.
+fn is_list_ending(rest: [u8]) -> Bool {
+  match rest.cut('!').0.trim_end_chars(blanks).utf8_lossy().lower_ascii() {
     "" | "/" | "$" | "$end" | "&end" => true
     else => false
   }
 }
 
-// Moves past a line that's outside any group.
-fn skip_prose(edit scanner: Scanner) fails Refusal {
+// Moves past the rest of a line that's outside any group. Prose has apostrophes, so quotes only
+// keep a `!` from starting a comment among the values that begin the line, which take `values_size`
+// bytes.
+fn skip_prose(edit scanner: Scanner, values_size: Size) fails Refusal {
+  proved require values_size <= scanner.rest.size
+
   claim scanner.rest.size <= old scanner.rest.size - old scanner.rest.find_in_or_end(prose_ends)
 
   position = scanner.position
-  line = scanner.word(prose_ends)
+  size = values_size + scanner.rest[values_size..].find_in_or_end(prose_ends)
+  line = copy scanner.rest[..size]
+  scanner.advance(size)
   scanner.skip_blanks()
 
   // In UTF-16 and UTF-32 every line has zero bytes, so whole groups would pass for prose.
@@ -152,7 +169,7 @@ fn skip_prose(edit scanner: Scanner) fails Refusal {
 fn is_assignment(before: [u8], after: [u8]) -> Bool {
   after.starts_with("=")
     and not after.starts_with("==")
-    and before.trim_end().last() is some(last)
+    and before.trim_end_chars(blanks).last() is some(last)
     and (name_bytes.has(last) or last == ')' or last >= 0x80)
 }
 
