@@ -3,6 +3,7 @@
 import /namelist { parse_repeating }
 import /src/declarations { Declaration }
 import /src/refusal { Position, Refusal }
+import /src/repeating { RepeatingGroup }
 import /src/shape { Bounds }
 
 const three: List<Bounds> = [Bounds { lower: 1, upper: 3 }]
@@ -11,7 +12,10 @@ const declared: List<Declaration> = [
   Declaration { group: "output", name: "sites", element_type: :character(20), shape: three },
   Declaration { group: "output", name: "hourly", element_type: :logical, shape: three },
   Declaration { group: "g", name: "dt", element_type: :integer32, shape: [] },
+  Declaration { group: "d", name: "n", element_type: :integer32, shape: [] },
 ]
+
+const listed: List<RepeatingGroup> = [RepeatingGroup { group: "d", limit: 9 }]
 
 fn on_line_two(column: Int, message: Str) -> Refusal {
   Refusal(:bad_syntax, Position { line: 2, column }, message)
@@ -54,4 +58,28 @@ test "a `!` that isn't among the values that its line begins with starts a comme
 test "a comment may follow a string with a `!` on a line of values" {
   expect after_old_end("'Darwin!' ! hourly = T") fails refusal
     and refusal == on_line_two(3, "these values are outside any group")
+}
+
+fn between_copies(line: Str) -> Text { "&d n=1 /\n{line}\n&d n=3 /" }
+
+fn record_count(text: Str) -> Size { parse_repeating(text, declared, listed).records("d").size }
+
+test "a group's mark is refused after a byte order mark, a no-break space or a stray `/`" {
+  text = between_copies(each("\u{feff}&d /", "\u{a0} $d $", "/ &d /"))
+  expect parse_repeating(text, declared, listed[..each(0, 1)]) fails refusal
+    and refusal == on_line_two(1, "this group follows a stray `/` or an invisible character")
+}
+
+test "a group's mark after any other prose is still prose" {
+  line = each("/ &end", "R&D run", "see &d below", "3, 4 / &d /", "&end / &d /", "/ $END &d /")
+  expect record_count(between_copies(line)) == 2
+}
+
+test "a stray `/` is skipped if no group follows it on its line" {
+  expect record_count(between_copies(each("/", "/ ! &d /", "/ & d", "/ $5", "/ &\nd"))) == 2
+}
+
+test "a group may follow the text's own byte order mark, or the `/` that ends another" {
+  expect record_count("\u{feff}&d /") == 1
+  expect record_count("&d n=1\n/ &d /") == 2
 }
