@@ -1,8 +1,9 @@
-// Does to generated texts what editors and people do to files. No assignment may be lost unnoticed.
+// Does to generated texts what editors and people do to files. No input may be lost unnoticed.
 
-import ./samples { Sample, samples }
-import /namelist { parse }
-import /src/refusal { Refusal }
+import random
+import ./samples { Sample, one_of, repeating_samples, samples }
+import /namelist { parse, parse_repeating }
+import /src/refusal { Position, Refusal }
 
 test "an assignment that has lost its group is refused" (seed: u64, is_pasted: Bool) {
   for sample in samples(seed) {
@@ -44,5 +45,31 @@ fn outcome(sample: Sample, line_end: Str) -> Text {
 test "a text means the same however its lines end" (seed: u64) {
   for sample in samples(seed) {
     for line_end in ["\r\n", "\r"] { expect outcome(sample, line_end) == outcome(sample, "\n") }
+  }
+}
+
+const blanks: List<Text> = ["", " ", "\t", "\u{b}", "\u{c}"]
+const debris: List<Text> = ["\u{feff}", "\u{a0}", "/"]
+
+test "no copy is hidden by what joining or pasting leaves before its mark" (seed: u64) {
+  var rng = random.new(seed)
+  for sample in repeating_samples(seed) {
+    _ = parse_repeating(sample.text, sample.declared, sample.repeating) catch _ { continue }
+    for written in sample.copies {
+      // The copy moves to the next line, and gets some debris before it.
+      Position { line, column } = written.position
+      mark = sample.text.split('\n').list()[..line - 1].sum(each => each.size + 1) + column - 1
+      indent = one_of(edit rng, blanks)
+      var text = "{sample.text[..mark]}\n{indent}"
+      for _ in 0..=rng.below(3) {
+        text.add(one_of(edit rng, debris) + one_of(edit rng, blanks))
+      }
+
+      text.add(sample.text[mark..])
+
+      expect parse_repeating(text, sample.declared, sample.repeating) fails refusal
+        and refusal.problem == :bad_syntax
+        and refusal.position == Position { line: line + 1, column: indent.size + 1 }
+    }
   }
 }
