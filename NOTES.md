@@ -53,8 +53,11 @@
 - Outside a group, `Inf`, `NaN`, `T` and `true` are values too, so a title of just such a word is
   refused. Values that follow an end mark on their line, as in `&end 3, 4`, are skipped as prose, and
   so are those beside a no-break space, or before a zero byte that ends their line.
+- A line that begins with `&end` doesn't begin with values or a stray `/`. So `&end / &d /` is skipped,
+  and in `&end 'a!' dt = 1` the `!` starts a comment.
 - A blank is a space, a tab, a vertical tab or a form feed, inside a group or out.
-- A line, and so a comment, ends at LF, CR LF or CR alone. Columns don't count a byte order mark.
+- A line, and so a comment, ends at LF, CR LF or CR alone. Columns don't count a byte order mark that
+  begins the text.
 - UTF-16 and UTF-32 are refused, as is any prose with a zero byte before the end of its line.
 - On the line that ends a group, only a comment or another group may follow, so `dt = 1/3` is refused.
 - A lone `&` in a group is refused. It neither continues a line nor ends the group.

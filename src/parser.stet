@@ -2,7 +2,7 @@
 
 import ./items { Item, parse_items, skip_values }
 import ./refusal { Position, Refusal }
-import ./scanner { Scanner, blanks, name_bytes }
+import ./scanner { Scanner, blanks, byte_order_mark, name_bytes }
 import ./section { Subscript, Triplet }
 
 // A name in lower case, and where it was written.
@@ -15,6 +15,7 @@ pub data Statement { name: Name, subscripts: List<PlacedSubscript>, items: List<
 const prose_ends = ascii_set("\r\n!")
 const padding = ascii_set_where(c => c is 0 | ' ' | 9..=13)
 const index_ends = ascii_set_where(c => c is ' ' | 9..=13 | '!' | ',' | ':' | ')')
+const no_break_space: [u8; 2] = [0xc2, 0xa0]
 
 // Moves past the next `&name` or `$name`. Returns none at the end of the text.
 pub fn next_group(edit scanner: Scanner) -> Name? fails Refusal {
@@ -118,6 +119,12 @@ fn skip_line(edit scanner: Scanner) fails Refusal {
   }
 
   line = scanner.rest_of_line()
+  if has_hidden_group(line) {
+    // An empty copy has no assignment to be refused for, but skipping it would lose a record.
+    message = "this group follows a stray `/` or an invisible character"
+    fail Refusal(:bad_syntax, scanner.position, message)
+  }
+
   var after_values = copy line
   if skip_values(edit after_values) and is_list_ending(after_values.rest) {
     // They may be the rest of a list whose group was ended too early.
@@ -125,6 +132,23 @@ fn skip_line(edit scanner: Scanner) fails Refusal {
   }
 
   skip_prose(edit scanner, values_size: line.rest.size - after_values.rest.size)
+}
+
+// Whether a line would begin with a group's mark and name, if it weren't for debris and blanks.
+fn has_hidden_group(line: Scanner) -> Bool {
+  var ahead = copy line
+  while accept_debris(edit ahead) {
+    decreases ahead.rest.size
+
+    ahead.skip_blanks()
+  }
+
+  accept_group_mark(edit ahead) and ahead.name() is some(name) and name != "end"
+}
+
+// Joining two files or pasting from a document may leave one of these at the start of a line.
+fn accept_debris(edit scanner: Scanner) -> Bool {
+  scanner.accept('/') or scanner.accept_all(byte_order_mark) or scanner.accept_all(no_break_space)
 }
 
 // Whether the rest of a line has nothing but perhaps a group's end, and then perhaps a comment.

@@ -6,7 +6,7 @@ import ./refusal { Position, Refusal }
 pub const blanks = ascii_set_where(c => c is ' ' | 9..=13)
 const line_ends = ascii_set("\r\n")
 pub const name_bytes = ascii_set_where(c => c is 'a'..='z' | 'A'..='Z' | '0'..='9' | '_' | '%')
-const byte_order_mark: [u8; 3] = [0xef, 0xbb, 0xbf]
+pub const byte_order_mark: [u8; 3] = [0xef, 0xbb, 0xbf]
 
 pub fn is_name(word: [u8]) -> Bool {
   word.first() is some(first) and first.is_letter() and word.all(byte => name_bytes.has(byte))
@@ -73,6 +73,13 @@ pub fn Scanner.accept(edit self, byte: u8) -> Bool {
   is_next = @rest.first() == byte
   if is_next { @advance(1) }
   is_next
+}
+
+// Moves past some bytes if they all come next.
+pub fn Scanner.accept_all(edit self, bytes: [u8]) -> Bool {
+  are_next = @rest.starts_with(bytes)
+  if are_next { @advance(bytes.size) }
+  are_next
 }
 
 // Moves past blanks, line ends and comments.
