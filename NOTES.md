@@ -24,6 +24,8 @@
 14. A compact text that fits in 80 columns with only its lists wrapped is wrapped nowhere else.
 15. If a line of whole values and then an assignment ends up outside its group, I'm told where it is,
     whatever its strings hold and whichever blanks it uses.
+16. A launcher that does as README.md says survives a stopped call, and neither leaks memory nor
+    touches any that's been freed.
 
 ## Other rules
 - The copies of a group that isn't listed as repeating merge into one record, in order.
