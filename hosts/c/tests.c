@@ -300,6 +300,31 @@ static void test_a_large_field_is_read_in_full(void) {
   namelist_drop_Reading(&reading);
 }
 
+// Checks that the compact text of q(1:size) is written in time and reads back. Returns its slices.
+static size_t check_written_within(double seconds, int size, const char *text) {
+  namelist_Bounds bounds = {1, size};
+  const namelist_Declaration series[] = {DECLARE("q", &bounds, 1, .kind = namelist_Type_integer32)};
+  namelist_Reading reading = accepted(bytes_of(text), ALL(series));
+
+  clock_t start = clock();
+  namelist_U8List compact = namelist_Reading_compact(&reading);
+  double taken = (double)(clock() - start) / CLOCKS_PER_SEC;
+  if (taken >= seconds) fprintf(stderr, "%s took %.1f s to write\n", text, taken);
+  assert(taken < seconds);
+
+  size_t slices = 0;
+  for (size_t at = 0; at < compact.size; at++) slices += compact.data[at] == '=';
+  namelist_drop_U8List(&compact);
+  check_compact(&reading, ALL(series));
+  namelist_drop_Reading(&reading);
+  return slices;
+}
+
+static void test_two_strides_are_written_quickly(void) {
+  check_written_within(2, 2000000, "&g q(::2)=1000000*0 q(::1009)=1983*1 /");
+  assert(check_written_within(8, 8000000, "&g q(::2)=4000000*0 q(::2003)=3995*1 /") <= 2100);
+}
+
 static void test_a_huge_string_of_any_bytes_is_wrapped(void) {
   enum { SIZE = 20000000 };
   char *text = malloc(SIZE + 20), *end = text;
@@ -504,6 +529,7 @@ int main(void) {
   test_threads_share_a_reading();
   test_a_large_field_stays_compact();
   test_a_large_field_is_read_in_full();
+  test_two_strides_are_written_quickly();
   test_a_huge_string_of_any_bytes_is_wrapped();
   test_no_rank_crashes_the_caller();
   test_the_caller_survives_a_memory_limit();
