@@ -325,6 +325,31 @@ static void test_two_strides_are_written_quickly(void) {
   assert(check_written_within(8, 8000000, "&g q(::2)=4000000*0 q(::2003)=3995*1 /") <= 2100);
 }
 
+// Writes an assignment with this stride, from any of its first places to the array's end.
+static int write_stride(char *text, int size, int stride) {
+  int first = 1 + rand() % stride;
+  return sprintf(text, " q(%d::%d)=%d*%d", first, stride, (size - first) / stride + 1, stride);
+}
+
+// Half are of the hardest kind: a stride of 2, and an odd one near the square root of the size, which
+// leaves many long runs that don't line up. The other strides are of any length.
+static void test_any_two_strides_take_time_in_step_with_the_array(void) {
+  for (int root = 500, rounds = 64; root <= 2000; root *= 2, rounds /= 4) {
+    for (int round = 0, size = root * root; round < rounds; round++) {
+      bool is_hard = round % 2 == 0;
+      int earlier = is_hard ? 2 : 2 + rand() % (2 << rand() % 10);
+      int later = is_hard ? (root / 2 + rand() % root) | 1 : 2 + rand() % (2 << rand() % 17);
+      char text[200], *end = text;
+      end += sprintf(end, "&g");
+      if (rand() % 2 == 0) end += write_stride(end, size, 1);
+      end += write_stride(end, size, earlier);
+      end += write_stride(end, size, later);
+      sprintf(end, " /");
+      check_written_within(2e-6 * size, size, text);
+    }
+  }
+}
+
 static void test_a_huge_string_of_any_bytes_is_wrapped(void) {
   enum { SIZE = 20000000 };
   char *text = malloc(SIZE + 20), *end = text;
@@ -530,6 +555,7 @@ int main(void) {
   test_a_large_field_stays_compact();
   test_a_large_field_is_read_in_full();
   test_two_strides_are_written_quickly();
+  test_any_two_strides_take_time_in_step_with_the_array();
   test_a_huge_string_of_any_bytes_is_wrapped();
   test_no_rank_crashes_the_caller();
   test_the_caller_survives_a_memory_limit();
