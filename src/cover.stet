@@ -3,6 +3,7 @@
 
 part proofs/cover_indexes, proofs/cover_planes, proofs/cover_slots
 
+import ./index_set { IndexSet }
 import ./section { Steps, all_fit, fills, slice_has, slot_count, slot_indexes, step_is_inside }
 import ./shape {
   Bounds, array_order, count_elements, element_at, element_count, is_countable, is_element,
@@ -235,10 +236,10 @@ const near_strides = 16
 const least_far_count = 16
 
 // Trying every stride for every set would take quadratic time. A pattern that repeats needs few
-// sets but far strides, so the search starts wide, and narrows as the sets pile up.
-fn far_strides(number_count: Size, set_count: Size) -> Size {
-  min(4 * number_count / (set_count + 1), number_count)
-}
+// sets but far strides, so the search starts wide, and narrows as the sets pile up. This limits the
+// strides that it tries, and also its steps along them, since each may go a long way before it
+// misses.
+fn far_effort(number_count: Size, set_count: Size) -> Int { 4 * number_count / (set_count + 1) }
 
 // Splits rising numbers into evenly spaced sets, always taking a long one from the lowest number
 // left.
@@ -248,7 +249,7 @@ fn evenly_spaced(numbers: [Int]) -> List<Steps> {
   claim splits(result, numbers) and every set in result { set.fit(widest) }
   claim never panics
 
-  var left = Set.of(numbers), sets = List<Steps>()
+  var left = IndexSet.of(numbers), sets = List<Steps>()
   for at, first in numbers {
     invariant every done in numbers[..at] { not left.has(done) }
     invariant every n: Number {
@@ -259,7 +260,9 @@ fn evenly_spaced(numbers: [Int]) -> List<Steps> {
 
     later = numbers[at + 1..]
     near = longest_from(first, later.first_items(near_strides), left)
-    far = longest_from(first, later.first_items(far_strides(numbers.size, sets.size)), left)
+    takes_the_rest = near.count > later.size
+    effort = if takes_the_rest { 0 } else { far_effort(numbers.size, sets.size) }
+    far = longest_from(first, later[..min(effort, later.size)], left, most_steps: effort)
     longest = if far.count >= max(near.count, least_far_count) { far } else { near }
     prove longest.index(0) == first
     remove_all(edit left, longest)
@@ -269,15 +272,21 @@ fn evenly_spaced(numbers: [Int]) -> List<Steps> {
   sets
 }
 
-fn longest_from(first: Int, seconds: [Int], left: Set<Int>) -> Steps {
-  proved require left.has(first), every number in left { is_index(number) }
+// Follows the stride to each of `seconds` in turn, but starts on no more after `most_steps` in all.
+fn longest_from(
+  first: Int,
+  seconds: [Int],
+  left: IndexSet,
+  most_steps: Int = Int.max_value(),
+) -> Steps {
+  proved require left.has(first), every n: Int { is_index(n) or not left.has(n) }
   proved require every second in seconds { is_index(second) and first < second }
 
   claim never panics
   claim terminates
   claim result.first == first and are_left(left, result)
 
-  var longest = Steps { first, stride: 1, count: 1 }
+  var longest = Steps { first, stride: 1, count: 1 }, steps_left = most_steps
   for second in seconds {
     stride = second - first
 
@@ -294,23 +303,24 @@ fn longest_from(first: Int, seconds: [Int], left: Set<Int>) -> Steps {
     }
 
     if count > longest.count { longest = Steps { first, stride, count } }
+    if count > steps_left { break }
+    steps_left -= count
   }
 
   longest
 }
 
-fn remove_all(edit left: Set<Int>, steps: Steps) {
+fn remove_all(edit left: IndexSet, steps: Steps) {
   proved require steps.fit(widest)
 
   claim never panics
   claim every n: Int { left.has(n) == ((old left).has(n) and not steps.has(n)) }
 
   for step in 0..steps.count {
-    invariant every n in left { (old left).has(n) }
+    invariant every n: Int {
+      left.has(n) == ((old left).has(n) and every done in 0..step { steps.index(done) != n })
+    }
 
-    // Only the set's own numbers are removed.
-    invariant every n in old left { left.has(n) or steps.has(n) }
-
-    _ = left.swap_remove(steps.at(step))
+    left.remove(steps.at(step))
   }
 }

@@ -23,6 +23,6 @@ valgrind -q --error-exitcode=1 --exit-on-first-error=yes --leak-check=full --sho
   --errors-for-leak-kinds=all "$out/limits" > "$out/limits.out"
 
 # The limits have to reach each way that a launch can end.
-for outcome in 'parse ran out' 'compact ran out' "refused: this doesn't fit" "22*'Hobart'"; do
+for outcome in 'parse ran out' 'compact ran out' 'refused: subscript' "12*'none'"; do
   grep -qF "$outcome" "$out/limits.out" || { echo "no limit gave: $outcome"; exit 1; }
 done

@@ -9,13 +9,14 @@ int main(void) {
   namelist_Bounds bounds = {.lower = 1, .upper = 150};
   namelist_Declaration sites = {
       .group = {"g", 1, 0}, .name = {"s", 1, 0}, .shape = {&bounds, 1, 0},
-      .element_type = {.kind = namelist_Type_character, .character = 8},
+      .element_type = {.kind = namelist_Type_character, .character = 80},
   };
 
-  // The first takes more memory to write than to read, so some limits stop just the writing.
+  // The first has its long string written in many slices, so some limits stop just the writing.
   const char *texts[] = {
-      "&g s = 150*'Perth' s(::2) = 75*'Darwin' s(::7) = 22*'Hobart' /",
-      "&g s = 'Perth', 'Alice Springs' /",
+      "&g s = 150*'ancillaries/global/n320e/orca025/land_sea_mask/vegetation'"
+      " s(::13) = 12*'none' /",
+      "&g s = 'Perth', 'Darwin' s(151) = 'Hobart' /",
       "",
   };
 

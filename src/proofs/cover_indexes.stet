@@ -55,11 +55,11 @@ spec fn in_all_blocks(entries: [MapEntry<Int, List<Int>>], number: Int) -> Int {
   entries.sum(entry => in_blocks(entry.value, entry.key, number))
 }
 
-spec fn is_left(left: Set<Int>, number: Int) -> Bool {
+spec fn is_left(left: IndexSet, number: Int) -> Bool {
   Int.min_value() <= number <= Int.max_value() and left.has(number)
 }
 
-spec fn are_left(left: Set<Int>, steps: Steps) -> Bool {
+spec fn are_left(left: IndexSet, steps: Steps) -> Bool {
   every step in 0..steps.count { is_left(left, steps.index(step)) }
 }
 
