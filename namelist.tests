@@ -254,6 +254,23 @@ test "a pattern that repeats takes at most two slices for each index of its peri
   expect slice_count <= 2 * period
 }
 
+fn element_values(reading: Reading) -> List<Value?> {
+  reading.elements(0).map(held => held.map(id => reading.settings()[id].value))
+}
+
+// How many slices the compact text has. It has to set each element once, to the same value.
+fn checked_slice_count(text: Str, series: [Declaration]) -> Size {
+  reading = parse(text, series)
+  again = parse(reading.compact(), series)
+  expect again.overwrites().is_empty() and element_values(again) == element_values(reading)
+  again.assignments().size
+}
+
+test "a long stride across a short one takes at most two slices for each index of their period" {
+  text = "&g q=26200*0 q(1::2)=13100*1 q({each(122, 1)}::131)=200*2 /"
+  expect checked_slice_count(text, [declare("q", :integer32, [(1, 26200)])]) <= 524
+}
+
 test "a long list is wrapped, and still reads back" {
   levels = [declare("levels", :real64, [(1, 100)])]
   numbers = List.filled_by(100, level => "{level}.25").join(" ")
