@@ -271,6 +271,23 @@ test "a long stride across a short one takes at most two slices for each index o
   expect checked_slice_count(text, [declare("q", :integer32, [(1, 26200)])]) <= 524
 }
 
+test "any two strides take at most two slices for each index of their period" (seed: u64) {
+  var rng = random.new(seed)
+  short = 2 + rng.below(3)
+  long = 300 / short - rng.below(50)
+  size = 100 * short * long + rng.below(300)
+  lower = [1, Int(i32.min_value()), Int(i32.max_value()) - size + 1][rng.below(3)]
+  series = [declare("q", :integer32, [(i32(lower), i32(lower + size - 1))])]
+
+  var text = "&g"
+  for stride in [1, short, long] {
+    skipped = rng.below(stride)
+    text.add(" q({lower + skipped}::{stride}) = {(size - skipped).ceil_div(stride)}*{stride}")
+  }
+
+  expect checked_slice_count("{text} /", series) <= 2 * short * long
+}
+
 test "a long list is wrapped, and still reads back" {
   levels = [declare("levels", :real64, [(1, 100)])]
   numbers = List.filled_by(100, level => "{level}.25").join(" ")

@@ -49,6 +49,12 @@ fn pieces(shape: [Bounds], cells: [SettingId?], settings: [Setting]) -> List<Pie
   // Each element that's set is in one piece, which names its assignment. No other is in any.
   claim every piece in result { piece.is_owned(shape, cells, settings) }
   claim every offset, held in cells { pieces_with(result, shape, offset) == Int(held is not none) }
+
+  // In one dimension, a pattern that repeats takes at most two pieces for each index of its period.
+  claim every period in 1..cells.size {
+    if shape.size == 1 and owners_repeat(cells, settings, period) { result.size <= 2 * period }
+  }
+
   claim never panics except ["deep recursion"]
   claim terminates
 

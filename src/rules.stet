@@ -105,6 +105,14 @@ spec fn owner(cells: [SettingId?], settings: [Setting], offset: Int) -> Size? {
   settings.get(id)?.assignment
 }
 
+// The array has room for a period twice, and elements that are a period apart have their values
+// from the same assignment, or are both unset.
+spec fn owners_repeat(cells: [SettingId?], settings: [Setting], period: Int) -> Bool {
+  2 * period <= cells.size and every offset in period..cells.size {
+    owner(cells, settings, offset) == owner(cells, settings, offset - period)
+  }
+}
+
 spec fn pieces_with(all: [Piece], shape: [Bounds], offset: Int) -> Int {
   all.count(piece => fills(shape, piece.axes, offset))
 }
