@@ -26,6 +26,9 @@
     whatever its strings hold and whichever blanks it uses.
 16. A launcher that does as README.md says survives a stopped call, and neither leaks memory nor
     touches any that's been freed.
+17. If the assignments behind a one-dimensional array's elements form a pattern with a period of up to
+    300, which repeats 100 times or more, its compact text has at most two slices for each index of
+    that period.
 
 ## Other rules
 - The copies of a group that isn't listed as repeating merge into one record, in order.

@@ -3,7 +3,7 @@
 part src/apply, src/copies, src/pieces, src/rules
 part proofs/reading, proofs/overwrites, proofs/counts, proofs/compact, proofs/records
 
-import ./src/cover { cover, fill_exactly }
+import ./src/cover { are_few, count_below, cover, fill_exactly, is_pattern }
 import ./src/declarations { Declaration, Variables }
 import ./src/fill {
   Replaced, Run, SettingId, are_held_in, fill, find_overrun, is_filled, lists, lists_exactly,

@@ -41,3 +41,121 @@ proof fn cover_gives_pieces(
     pieces_with(added, shape, offset) == Int(owner(cells, settings, offset) == assignment)
   }
 }
+
+// How many of the first `end` elements have their values from one of these assignments.
+spec fn share(cells: [SettingId?], settings: [Setting], assignments: [Size], end: Int) -> Int {
+  claim 0 <= result <= max(end, 0)
+
+  if end <= 0 { return 0 }
+  share(cells, settings, assignments, end - 1)
+    + Int(owner(cells, settings, end - 1) is some(its) and assignments.has(its))
+}
+
+// For any period, there are at most two pieces for each of its elements that these assignments
+// kept.
+spec fn is_within_share(
+  count: Int,
+  cells: [SettingId?],
+  settings: [Setting],
+  assignments: [Size],
+) -> Bool {
+  every period in 1..cells.size {
+    if owners_repeat(cells, settings, period) {
+      count <= 2 * share(cells, settings, assignments, period)
+    }
+  }
+}
+
+spec fn are_kept_by(
+  offsets: [Size],
+  cells: [SettingId?],
+  settings: [Setting],
+  assignment: Size,
+) -> Bool {
+  (every at, offset in offsets {
+    owner(cells, settings, offset) == assignment
+      and every before in 0..at { offsets[before] < offset }
+  })
+    and every offset in 0..cells.size {
+      if owner(cells, settings, offset) == assignment { offsets.has(offset) }
+    }
+}
+
+proof fn one_more_below(offsets: [Size], limit: Int) {
+  decreases offsets.size
+  require every at, offset in offsets {
+    every before in 0..at { offsets[before] < offset }
+  }
+
+  claim count_below(offsets, limit + 1)
+    == count_below(offsets, limit) + Int(any offset in offsets { offset == limit })
+
+  if not offsets.is_empty() { one_more_below(offsets[..offsets.size - 1], limit) }
+}
+
+proof fn shares_add(
+  cells: [SettingId?],
+  settings: [Setting],
+  offsets: [Size],
+  done: [Size],
+  assignment: Size,
+  end: Int,
+) {
+  decreases end
+  require are_kept_by(offsets, cells, settings, assignment), not done.has(assignment)
+
+  claim share(cells, settings, done + [assignment], end)
+    == share(cells, settings, done, end) + count_below(offsets, end)
+
+  if end > 0 {
+    shares_add(cells, settings, offsets, done, assignment, end - 1)
+    one_more_below(offsets, end - 1)
+  }
+}
+
+proof fn owner_has_pattern(
+  cells: [SettingId?],
+  settings: [Setting],
+  offsets: [Size],
+  assignment: Size,
+  period: Int,
+) {
+  require are_kept_by(offsets, cells, settings, assignment), period >= 1
+
+  claim if owners_repeat(cells, settings, period) { is_pattern(offsets, period, cells.size) }
+
+  if not owners_repeat(cells, settings, period) { return }
+  prove every offset in offsets {
+    offset < period or owner(cells, settings, offset - period) == assignment
+  }
+
+  prove every offset in offsets {
+    offset + period >= cells.size or owner(cells, settings, offset + period) == assignment
+  }
+}
+
+proof fn one_more_share(
+  count: Int,
+  added: Int,
+  cells: [SettingId?],
+  settings: [Setting],
+  kept: Map<Size, List<Size>>,
+  done: [Size],
+  assignment: Size,
+) {
+  require are_grouped(kept, cells, settings), not done.has(assignment)
+  require kept.get(assignment) is some(offsets) and are_few(added, offsets, cells.size)
+  require is_within_share(count, cells, settings, done)
+
+  claim is_within_share(count + added, cells, settings, done + [assignment])
+
+  prove are_kept_by(kept[assignment], cells, settings, assignment)
+  prove every period in 1..cells.size {
+    if owners_repeat(cells, settings, period) {
+      count + added <= 2 * share(cells, settings, done + [assignment], period)
+    }
+  } by {
+    shares_add(cells, settings, kept[assignment], done, assignment, period)
+    owner_has_pattern(cells, settings, kept[assignment], assignment, period)
+  }
+}

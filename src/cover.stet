@@ -1,9 +1,10 @@
 // Splits a set of an array's elements into a few slices. It's a heuristic that takes about linear
 // time, so there may be a way to use fewer.
 
-part proofs/cover_indexes, proofs/cover_planes, proofs/cover_slots
+part proofs/cover_indexes, proofs/cover_periods, proofs/cover_planes, proofs/cover_slots
 
 import ./index_set { IndexSet }
+import ./gaps { find_period, gap, has_period }
 import ./section { Steps, all_fit, fills, slice_has, slot_count, slot_indexes, step_is_inside }
 import ./shape {
   Bounds, array_order, count_elements, element_at, element_count, is_countable, is_element,
@@ -19,6 +20,26 @@ pub spec fn fill_exactly(slices: [List<Steps>], shape: [Bounds], offsets: [Size]
   }
 }
 
+// Whether some of the offsets below `size` repeat with this period throughout, at least twice.
+pub spec fn is_pattern(offsets: [Size], period: Int, size: Int) -> Bool {
+  2 <= 2 * period <= size and every offset in offsets {
+    offset < size
+      and (offset < period or is_in(offsets, offset - period))
+      and (offset + period >= size or is_in(offsets, offset + period))
+  }
+}
+
+pub spec fn count_below(offsets: [Size], limit: Int) -> Int {
+  offsets.count(offset => offset < limit)
+}
+
+// For any period that the offsets have, there are at most two slices for each in the first repeat.
+pub spec fn are_few(slice_count: Int, offsets: [Size], size: Int) -> Bool {
+  every period in 1..size {
+    if is_pattern(offsets, period, size) { slice_count <= 2 * count_below(offsets, period) }
+  }
+}
+
 // Returns slices that between them have each of the offsets once, and no other element.
 pub fn cover(shape: [Bounds], offsets: [Size]) -> List<List<Steps>> {
   proved require is_countable(shape)
@@ -27,6 +48,7 @@ pub fn cover(shape: [Bounds], offsets: [Size]) -> List<List<Steps>> {
   }
 
   claim fill_exactly(result, shape, offsets) by { cover_fills_exactly(result, shape, offsets) }
+  claim if shape.size == 1 { are_few(result.size, offsets, element_count(shape)) }
 
   cover_planes(shape, offsets)
 }
@@ -38,6 +60,7 @@ fn cover_planes(shape: [Bounds], offsets: [Size]) -> List<List<Steps>> {
   claim never panics except ["deep recursion"]
   claim terminates
   claim is_cover(result, shape, offsets)
+  claim if shape.size == 1 { are_few(result.size, offsets, element_count(shape)) }
 
   if offsets.is_empty() { return [] }
   outer = shape.last() else return [[]]
@@ -78,12 +101,21 @@ fn cover_planes(shape: [Bounds], offsets: [Size]) -> List<List<Steps>> {
 }
 
 fn cover_row(bounds: Bounds, offsets: [Size]) -> List<List<Steps>> {
-  proved require can_cover([bounds], offsets)
+  proved require can_cover([bounds], offsets), not offsets.is_empty()
 
   claim is_cover(result, [bounds], offsets)
+  claim are_few(result.size, offsets, bounds.extent())
 
   indexes = offsets.map(offset => bounds.lower + offset % bounds.extent())
   pieces = cover_indexes(indexes)
+  prove every period in 1..bounds.extent() {
+    if is_pattern(offsets, period, bounds.extent()) {
+      pieces.size <= 2 * count_below(offsets, period)
+    }
+  } by {
+    pattern_has_period(offsets, indexes, bounds, period)
+  }
+
   slices = pieces.map(steps => List.filled(1, steps))
   proof one_dimension_is_covered([bounds], offsets, indexes, pieces, slices)
   slices
@@ -130,9 +162,48 @@ fn stack(planes_with: Stacks) -> List<List<Steps>> {
   slices
 }
 
-// Covers rising indexes in one dimension. A later stride cuts an assignment into many blocks of one
-// length, as in 2, 3, 5, 6, 8, 9, and it's shorter to go across those, with 2:8:3 and 3:9:3.
+// Covers rising indexes in one dimension.
 fn cover_indexes(indexes: [Int]) -> List<Steps> {
+  proved require are_indexes(indexes)
+
+  claim splits(result, indexes)
+  claim every period in 1..indexes.size {
+    if has_period(indexes, period) { result.size <= 2 * period }
+  }
+
+  claim never panics
+
+  // The search can be misled by a stride that lines up by chance, and then it shreds a pattern. But
+  // it keeps neighbors together, which often share a repeat count, so it's only overruled if that
+  // saves more than half of its pieces.
+  pieces = cover_blocks(indexes)
+  period = find_period(indexes, most: (pieces.size - 1) / 2) else return pieces
+  cover_periods(indexes, period)
+}
+
+// Gives each index of the first period a piece, which goes through all the others.
+fn cover_periods(indexes: [Int], period: Size) -> List<Steps> {
+  proved require are_indexes(indexes), has_period(indexes, period)
+
+  claim splits(result, indexes) and result.size == period
+  claim never panics
+
+  stride = indexes[period] - indexes[0]
+  pieces = List.filled_by(period, at => {
+    Steps { first: indexes[at], stride, count: (indexes.size - at).ceil_div(period) }
+  })
+
+  prove every at, piece in pieces { crosses_periods(piece, indexes, period, at) }
+  prove every n: Number { times_in(pieces, n.value) == Int(is_in(indexes, n.value)) } by {
+    periods_are_split(pieces, indexes, period, n.value)
+  }
+
+  pieces
+}
+
+// A later stride cuts an assignment into many blocks of one length, as in 2, 3, 5, 6, 8, 9, and
+// it's shorter to go across those, with 2:8:3 and 3:9:3.
+fn cover_blocks(indexes: [Int]) -> List<Steps> {
   proved require are_indexes(indexes)
 
   claim splits(result, indexes)

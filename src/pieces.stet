@@ -67,10 +67,27 @@ fn pieces(shape: [Bounds], cells: [SettingId?], settings: [Setting]) -> List<Pie
         == Int(owner(cells, settings, offset) is some(its) and assignments[..at].has(its))
     }
 
+    invariant if shape.size == 1 {
+      is_within_share(found.size, cells, settings, assignments[..at])
+    }
+
     slices = cover(shape, kept[assignment])
     added = slices.map(axes => Piece { assignment, axes })
     proof cover_gives_pieces(added, slices, shape, cells, settings, kept, assignment)
     prove not assignments[..at].has(assignment)
+    if shape.size == 1 {
+      proof one_more_share(
+        found.size,
+        added.size,
+        cells,
+        settings,
+        kept,
+        assignments[..at],
+        assignment,
+      )
+      prove assignments[..at + 1] == assignments[..at] + [assignment]
+    }
+
     found.append(added)
   }
 
