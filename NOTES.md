@@ -1,10 +1,5 @@
 # Notes
 
-## Open question
-- May a broken string carry on in column 1? The ticket on 80 columns asks for three blanks on every
-  line that carries on an assignment, but inside quotes they'd become part of the value, and a path
-  would read back as another. So rules 6 and 11 win, and just those lines have no blanks added.
-
 ## Rules that always hold
 1. My values fill an array, or a slice of it, with the first index changing fastest.
 2. A later assignment wins only for the elements that it sets.
