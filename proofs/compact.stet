@@ -81,18 +81,6 @@ spec fn are_kept_by(
     }
 }
 
-proof fn one_more_below(offsets: [Size], limit: Int) {
-  decreases offsets.size
-  require every at, offset in offsets {
-    every before in 0..at { offsets[before] < offset }
-  }
-
-  claim count_below(offsets, limit + 1)
-    == count_below(offsets, limit) + Int(any offset in offsets { offset == limit })
-
-  if not offsets.is_empty() { one_more_below(offsets[..offsets.size - 1], limit) }
-}
-
 proof fn shares_add(
   cells: [SettingId?],
   settings: [Setting],
@@ -109,28 +97,6 @@ proof fn shares_add(
 
   if end > 0 {
     shares_add(cells, settings, offsets, done, assignment, end - 1)
-    one_more_below(offsets, end - 1)
-  }
-}
-
-proof fn owner_has_pattern(
-  cells: [SettingId?],
-  settings: [Setting],
-  offsets: [Size],
-  assignment: Size,
-  period: Int,
-) {
-  require are_kept_by(offsets, cells, settings, assignment), period >= 1
-
-  claim if owners_repeat(cells, settings, period) { is_pattern(offsets, period, cells.size) }
-
-  if not owners_repeat(cells, settings, period) { return }
-  prove every offset in offsets {
-    offset < period or owner(cells, settings, offset - period) == assignment
-  }
-
-  prove every offset in offsets {
-    offset + period >= cells.size or owner(cells, settings, offset + period) == assignment
   }
 }
 
@@ -156,6 +122,5 @@ proof fn one_more_share(
     }
   } by {
     shares_add(cells, settings, kept[assignment], done, assignment, period)
-    owner_has_pattern(cells, settings, kept[assignment], assignment, period)
   }
 }

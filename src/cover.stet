@@ -193,7 +193,6 @@ fn cover_periods(indexes: [Int], period: Size) -> List<Steps> {
     Steps { first: indexes[at], stride, count: (indexes.size - at).ceil_div(period) }
   })
 
-  prove every at, piece in pieces { crosses_periods(piece, indexes, period, at) }
   prove every n: Number { times_in(pieces, n.value) == Int(is_in(indexes, n.value)) } by {
     periods_are_split(pieces, indexes, period, n.value)
   }
@@ -387,11 +386,5 @@ fn remove_all(edit left: IndexSet, steps: Steps) {
   claim never panics
   claim every n: Int { left.has(n) == ((old left).has(n) and not steps.has(n)) }
 
-  for step in 0..steps.count {
-    invariant every n: Int {
-      left.has(n) == ((old left).has(n) and every done in 0..step { steps.index(done) != n })
-    }
-
-    left.remove(steps.at(step))
-  }
+  for step in 0..steps.count { left.remove(steps.at(step)) }
 }

@@ -40,8 +40,6 @@ pub fn find_period(indexes: [Int], most: Size) -> Size? {
 
   if period > most { return none }
   for at in end..indexes.size - 1 {
-    invariant repeats_until(indexes, period, at)
-
     if not are_same_gaps(indexes, at, at - period) { return none }
   }
 
@@ -73,7 +71,6 @@ fn least_period_until(indexes: [Int], end: Size) -> Size {
       period += periods[at - period]
     }
 
-    prove is_least_period(indexes, period, at + 1)
     periods.push(period)
   }
 

@@ -67,6 +67,7 @@ fn pieces(shape: [Bounds], cells: [SettingId?], settings: [Setting]) -> List<Pie
         == Int(owner(cells, settings, offset) is some(its) and assignments[..at].has(its))
     }
 
+    // Each assignment pays for its pieces with the elements that it kept in the first period.
     invariant if shape.size == 1 {
       is_within_share(found.size, cells, settings, assignments[..at])
     }

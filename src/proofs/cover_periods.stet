@@ -8,10 +8,7 @@ proof fn one_period_on(indexes: [Int], period: Int, at: Int) {
 
   claim indexes[at] - indexes[at - period] == indexes[period] - indexes[0]
 
-  if at > period {
-    one_period_on(indexes, period, at - 1)
-    prove gap(indexes, at - 1) == gap(indexes, at - 1 - period)
-  }
+  if at > period { one_period_on(indexes, period, at - 1) }
 }
 
 proof fn many_periods_on(indexes: [Int], period: Int, at: Int, times: Int) {
@@ -50,8 +47,6 @@ proof fn piece_has_its_place(piece: Steps, indexes: [Int], period: Int, at: Int,
     if place % period == at {
       place / period < piece.count and piece.index(place / period) == index
     }
-  } by {
-    many_periods_on(indexes, period, place % period, place / period)
   }
 }
 
@@ -92,9 +87,6 @@ proof fn offset_comes_again(offsets: [Size], period: Int, size: Int, count: Int,
   claim offsets[at + count] == offsets[at] + period
 
   if at > 0 { offset_comes_again(offsets, period, size, count, at - 1) }
-  prove is_in(offsets, offsets[at + count] - period)
-  prove offsets[at] <= offsets[at + count] - period
-  prove is_in(offsets, offsets[at] + period)
 }
 
 // The gaps in a pattern repeat after as many as its first period has offsets.
@@ -110,11 +102,7 @@ proof fn pattern_has_period(offsets: [Size], indexes: [Int], bounds: Bounds, per
   if not is_pattern(offsets, period, bounds.extent()) { return }
   count = count_below(offsets, period)
   low_offsets_come_first(offsets, period)
-  prove offsets[0] < period and is_in(offsets, offsets[0] + period)
-  prove 1 <= count < offsets.size
-  prove every at, offset in offsets { indexes[at] == bounds.lower + offset }
   prove every at in count..indexes.size - 1 { gap(indexes, at) == gap(indexes, at - count) } by {
     offset_comes_again(offsets, period, bounds.extent(), count, at - count)
-    offset_comes_again(offsets, period, bounds.extent(), count, at - count + 1)
   }
 }

@@ -13,10 +13,6 @@ proof fn periods_add(indexes: [Int], period: Int, more: Int, end: Int) {
   require period >= 1, more >= 1, repeats_until(indexes, period, end)
 
   claim repeats_until(indexes, period + more, end) == repeats_until(indexes, more, end - period)
-
-  prove every at in more..end - period { gap(indexes, at) == gap(indexes, at + period) }
-  prove if repeats_until(indexes, period + more, end) { repeats_until(indexes, more, end - period) }
-  prove if repeats_until(indexes, more, end - period) { repeats_until(indexes, period + more, end) }
 }
 
 // When one more gap breaks a period, this is the next that it might keep.
@@ -24,7 +20,7 @@ proof fn next_period(indexes: [Int], period: Int, more: Int, end: Int) {
   require period >= 1, repeats_until(indexes, period, end)
   require is_least_period(indexes, more, end - period)
 
-  claim repeats_until(indexes, period + more, end) by { periods_add(indexes, period, more, end) }
+  claim repeats_until(indexes, period + more, end)
   claim every between in period + 1..period + more {
     not repeats_until(indexes, between, end + 1)
   } by {
@@ -41,20 +37,4 @@ proof fn start_shows_period(indexes: [Int], least: Int, other: Int, end: Int) {
 
   if not has_period(indexes, other) { return }
   prove repeats_until(indexes, other, end)
-  if end < indexes.size - 1 { period_goes_on(indexes, least, other, indexes.size - 1) }
-}
-
-proof fn period_goes_on(indexes: [Int], least: Int, other: Int, end: Int) {
-  decreases end
-  require 1 <= least <= other
-  require repeats_until(indexes, least, 2 * other), repeats_until(indexes, other, end)
-
-  claim repeats_until(indexes, least, end)
-
-  if end <= 2 * other { return }
-  last = end - 1
-  period_goes_on(indexes, least, other, last)
-  prove gap(indexes, last) == gap(indexes, last - other)
-  prove gap(indexes, last - other) == gap(indexes, last - other - least)
-  prove gap(indexes, last - least) == gap(indexes, last - least - other)
 }
