@@ -1,24 +1,14 @@
 import random
-import ./src/shape { Bounds }
-import ./src/value { Type }
-
-fn declare(name: Str, element_type: Type, shape: [(i32, i32)], group: Str = "g") -> Declaration {
-  Declaration {
-    group,
-    name,
-    element_type,
-    shape: shape.map(((lower, upper)) => Bounds { lower, upper }),
-  }
-}
+import ./tests/helpers { complaint, declare, message }
 
 const declared: List<Declaration> = [
   declare("a", :integer32, [(1, 6)]),
   declare("Grid", :integer32, [(-1, 1), (0, 1)]),
-  declare("dt", :real64, []),
+  declare("dt", :real64),
   declare("hollow", :integer32, [(1, 0)]),
-  declare("sites", :character(6), [(1, 3)], "Output"),
-  declare("t", :logical, [(1, 3)], "output"),
-  declare("dt", :real32, [], "output"),
+  declare("sites", :character(6), [(1, 3)], group: "Output"),
+  declare("t", :logical, [(1, 3)], group: "output"),
+  declare("dt", :real32, group: "output"),
 ]
 
 // Shows something about each element of a variable, with a dot for one that isn't set.
@@ -31,15 +21,6 @@ fn show(text: Str, variable: Size, describe: fn(Setting) -> Text) -> Text {
 
 fn values(text: Str, variable: Size = 0) -> Text {
   show(text, variable, setting => declared[variable].element_type.write(setting.value).utf8_lossy())
-}
-
-fn complaint(text: Str) -> Text {
-  _ = parse(text, declared) catch refusal {
-    position = refusal.position else panic("a refusal of text has a position")
-    return "{position.line}:{position.column} {refusal.problem.name}"
-  }
-
-  "accepted"
 }
 
 test "arrays and slices fill with the first index fastest" {
@@ -110,32 +91,32 @@ test "a group has one record if it appears, which opens where its first copy doe
 }
 
 test complaint {
-  "&g a = 5*1, 2,\n 3, 4 /"        => "2:2 too_many_values"
-  "&g a = 1, 6*2 /"                => "1:11 too_many_values"
-  "&g a = 6*, 1 /"                 => "1:12 too_many_values"
-  "&g a(6) = 1, 2 /"               => "1:14 too_many_values"
-  "&g a(3:3) = 1, 2 /"             => "1:16 too_many_values"
-  "&g a = 9223372036854775807*1 /" => "1:8 too_many_values"
-  "&g dt = 1 2 /"                  => "1:11 too_many_values"
-  "&g hollow = 1 /"                => "1:13 too_many_values"
-  "&g grid(0, 2) = 1 /"            => "1:12 out_of_bounds"
-  "&g a(5:7) = 1 /"                => "1:6 out_of_bounds"
-  "&g a(::0) = 1 /"                => "1:6 bad_subscript"
-  "&g a(3:2) = 1 /"                => "1:6 bad_subscript"
-  "&g grid(1) = 1 /"               => "1:4 bad_subscript"
-  "&g dt(1) = 1 /"                 => "1:4 bad_subscript"
-  "&g a = 1, 2.5 /"                => "1:11 wrong_type"
-  "&g a = 3000000000 /"            => "1:8 out_of_range"
-  "&output sites = 'Melbourne' /"  => "1:17 out_of_range"
-  "&g sites = 'Perth' /"           => "1:4 unknown_variable"
-  "&g / &ouptut /"                 => "1:6 unknown_group"
+  "&g a = 5*1, 2,\n 3, 4 /", declared        => "2:2 too_many_values"
+  "&g a = 1, 6*2 /", declared                => "1:11 too_many_values"
+  "&g a = 6*, 1 /", declared                 => "1:12 too_many_values"
+  "&g a(6) = 1, 2 /", declared               => "1:14 too_many_values"
+  "&g a(3:3) = 1, 2 /", declared             => "1:16 too_many_values"
+  "&g a = 9223372036854775807*1 /", declared => "1:8 too_many_values"
+  "&g dt = 1 2 /", declared                  => "1:11 too_many_values"
+  "&g hollow = 1 /", declared                => "1:13 too_many_values"
+  "&g grid(0, 2) = 1 /", declared            => "1:12 out_of_bounds"
+  "&g a(5:7) = 1 /", declared                => "1:6 out_of_bounds"
+  "&g a(::0) = 1 /", declared                => "1:6 bad_subscript"
+  "&g a(3:2) = 1 /", declared                => "1:6 bad_subscript"
+  "&g grid(1) = 1 /", declared               => "1:4 bad_subscript"
+  "&g dt(1) = 1 /", declared                 => "1:4 bad_subscript"
+  "&g a = 1, 2.5 /", declared                => "1:11 wrong_type"
+  "&g a = 3000000000 /", declared            => "1:8 out_of_range"
+  "&output sites = 'Melbourne' /", declared  => "1:17 out_of_range"
+  "&g sites = 'Perth' /", declared           => "1:4 unknown_variable"
+  "&g / &ouptut /", declared                 => "1:6 unknown_group"
 }
 
 const three_lists: List<Declaration> = [
   declare("a", :integer32, [(1, 6)]),
   declare("s", :character(8), [(1, 3)]),
   declare("l", :logical, [(1, 3)]),
-  declare("n", :integer32, [], "h"),
+  declare("n", :integer32, group: "h"),
 ]
 
 test "a line of values outside any group is refused" {
@@ -164,10 +145,10 @@ test "a line that has other words, or no value, is skipped" {
 test "bad declarations are refused" {
   widest = (i32.min_value(), i32.max_value())
   bad = each(
-    declare("A", :logical, [], "G"),
-    declare("2a", :logical, []),
-    declare("b", :logical, [], ""),
-    declare("b", :logical, [], "End"),
+    declare("A", :logical, group: "G"),
+    declare("2a", :logical),
+    declare("b", :logical, group: ""),
+    declare("b", :logical, group: "End"),
     declare("b", :logical, [widest, widest]),
   )
 
@@ -325,7 +306,7 @@ test "an array of Fortran's highest rank is read and written" {
 }
 
 test "a string of any bytes survives the compact text" (bytes: List<u8>) {
-  title = [declare("title", :character(bytes.size), [])]
+  title = [declare("title", :character(bytes.size))]
   reading = parse(concat([`&g title = "`, bytes.replace(`"`, `""`), `" /`]), title)
   expect parse(reading.compact(), title).settings()[0].value == reading.settings()[0].value
 }
@@ -337,13 +318,9 @@ test "only values with the same bits share a repeat count" {
     == [" x = 0, -0, 2*NaN  ! line 1, col 4", " z = 2*(1,0), (1,-0)  ! line 2, col 1"]
 }
 
-fn message(text: Str) -> Text {
-  compact(text) catch refusal { refusal.message }
-}
-
 test message {
-  "&g grid(0, 2) = 1 /"           => "subscript 2 of Grid is outside 0:1"
-  "&g a(1, 1) = 1 /"              => "a takes 1 subscript, not 2"
-  "&g dt = 'soon' /"              => "dt takes a 64-bit real"
-  "&output sites = 'Melbourne' /" => "this doesn't fit sites, which takes a quoted string of at most 6 bytes"
+  "&g grid(0, 2) = 1 /", declared           => "subscript 2 of Grid is outside 0:1"
+  "&g a(1, 1) = 1 /", declared              => "a takes 1 subscript, not 2"
+  "&g dt = 'soon' /", declared              => "dt takes a 64-bit real"
+  "&output sites = 'Melbourne' /", declared => "this doesn't fit sites, which takes a quoted string of at most 6 bytes"
 }

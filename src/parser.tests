@@ -1,21 +1,7 @@
-// Lists each group, and the name and the number of items of each of its assignments.
-fn outline(text: [u8]) -> Text {
-  var scanner = Scanner(text), parts = List<Text>()
-  while next_group(edit scanner) is some(group) {
-    parts.push("&{group.text}")
-    while next_statement(edit scanner, group) is some(statement) {
-      parts.push("{statement.name.text}:{statement.items.size}")
-    }
-  }
+import /tests/helpers { outline, place }
 
-  parts.join(" ")
-}
-
-fn complaint(text: Str) -> Text {
-  outline(text) catch refusal {
-    position = refusal.position else panic("bad syntax has a position")
-    "{position.line}:{position.column} {refusal.message}"
-  }
+fn syntax_error(text: Str) -> Text {
+  outline(text) catch refusal { "{place(refusal.position)} {refusal.message}" }
 }
 
 test "groups may be marked in the old ways too" {
@@ -33,12 +19,12 @@ test "titles, banners and comments in any encoding are skipped" {
 
 test "an assignment outside any group is refused, whatever comes before its `=`" {
   gap = each("\n", " ! seconds\n\n ", "\u{a0}")
-  expect complaint("&g /\n dt{gap}= 450\n/") == "2:2 this assignment is outside any group"
+  expect syntax_error("&g /\n dt{gap}= 450\n/") == "2:2 this assignment is outside any group"
 }
 
 test "a line of values is refused as that, even if it looks like another fault too" {
   line = each("'dt = 450'", "T\n= 1", "'a\0b'", "T (1,2)")
-  expect complaint("&g /\n {line}") == "2:2 these values are outside any group"
+  expect syntax_error("&g /\n {line}") == "2:2 these values are outside any group"
 }
 
 test "a line of values is a whole line, and each value ends on it" {
@@ -68,7 +54,7 @@ test "subscripts" {
   ]
 }
 
-test complaint {
+test syntax_error {
   "\n&g a=1"             => "2:1 group g is never closed"
   "&g a=1\n&h /"         => "2:1 group h starts before group g is closed"
   "&g a=1, &\n 2 /"      => "1:9 a namelist's lines go on without an `&`"

@@ -1,18 +1,16 @@
 // Cases of lines outside any group, which are refused if skipping them would lose some input.
 
+import ./helpers { declare }
 import /namelist { parse_repeating }
 import /src/declarations { Declaration }
 import /src/refusal { Position, Refusal }
 import /src/repeating { RepeatingGroup }
-import /src/shape { Bounds }
-
-const three: List<Bounds> = [Bounds { lower: 1, upper: 3 }]
 
 const declared: List<Declaration> = [
-  Declaration { group: "output", name: "sites", element_type: :character(20), shape: three },
-  Declaration { group: "output", name: "hourly", element_type: :logical, shape: three },
-  Declaration { group: "g", name: "dt", element_type: :integer32, shape: [] },
-  Declaration { group: "d", name: "n", element_type: :integer32, shape: [] },
+  declare("sites", :character(20), [(1, 3)], group: "output"),
+  declare("hourly", :logical, [(1, 3)], group: "output"),
+  declare("dt", :integer32),
+  declare("n", :integer32, group: "d"),
 ]
 
 const listed: List<RepeatingGroup> = [RepeatingGroup { group: "d", limit: 9 }]

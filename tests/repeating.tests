@@ -1,32 +1,26 @@
 // Cases of groups whose copies are read as records.
 
+import ./helpers { complaint, declare, message, place }
 import /namelist { Reading, parse_repeating }
 import /src/declarations { Declaration }
-import /src/refusal { Position, Refusal }
+import /src/refusal { Refusal }
 import /src/repeating { RepeatingGroup }
-import /src/shape { Bounds }
-import /src/value { Type }
-
-fn scalar(group: Str, name: Str, element_type: Type) -> Declaration {
-  Declaration { group, name, element_type, shape: [] }
-}
 
 const declared: List<Declaration> = [
-  scalar("run", "dt", :integer32),
-  scalar("req", "item", :integer32),
-  scalar("req", "dom", :character(8)),
-  scalar("domain", "name", :character(8)),
-  scalar("domain", "grid", :integer32),
-  Declaration { ..scalar("domain", "lev", :integer32), shape: [Bounds { lower: 1, upper: 4 }] },
-  scalar("domain", "top", :real64),
+  declare("dt", :integer32, group: "run"),
+  declare("item", :integer32, group: "req"),
+  declare("dom", :character(8), group: "req"),
+  declare("name", :character(8), group: "domain"),
+  declare("grid", :integer32, group: "domain"),
+  declare("lev", :integer32, [(1, 4)], group: "domain"),
+  declare("top", :real64, group: "domain"),
 ]
 
 const req = RepeatingGroup { group: "req", limit: 3 }
 const domain = RepeatingGroup { group: "domain", limit: 2, keys: ["name", "grid"] }
+const listed: List<RepeatingGroup> = [req, domain]
 
-fn reading_of(text: Str) -> Reading { parse_repeating(text, declared, [req, domain]) }
-
-fn place(position: Position) -> Text { "{position.line}:{position.column}" }
+fn reading_of(text: Str) -> Reading { parse_repeating(text, declared, listed) }
 
 // Shows where each of a group's records opens, and then each element that's set in it.
 fn records(reading: Reading, group: Str) -> List<Text> {
@@ -49,20 +43,6 @@ fn overwrites(reading: Reading) -> List<Text> {
   places = reading.assignments().map(each => place(each.position))
   reading.overwrites()
     .map(each => "{places[each.later]} took {each.element_count} from {places[each.earlier]}")
-}
-
-fn complaint(text: Str) -> Text {
-  _ = reading_of(text) catch refusal {
-    position = refusal.position else panic("a refusal of text has a position")
-    return "{place(position)} {refusal.problem.name}"
-  }
-
-  "accepted"
-}
-
-fn message(text: Str) -> Text {
-  _ = reading_of(text) catch refusal { return refusal.message }
-  "accepted"
 }
 
 test "without key variables, every copy is a new record that starts with nothing set" {
@@ -132,28 +112,29 @@ test "a key finds only a record of its own group" {
 test "a copy is refused for its own faults, then for an unset key, and then for the limit" {
   one = "&domain name='A', grid=1 /\n"
   two = "{one}&domain name='B', grid=1 /\n"
-  expect complaint("{one}  &domain name='A', grid=, /") == "2:3 unset_key"
-  expect message("{one}  &domain name='A', grid=, /")
+  expect complaint("{one}  &domain name='A', grid=, /", declared, listed) == "2:3 unset_key"
+  expect message("{one}  &domain name='A', grid=, /", declared, listed)
     == "this copy of group domain leaves its key variable grid unset"
-  expect complaint("{two}&domain /") == "3:1 unset_key"
-  expect message("{two}&domain /") == "this copy of group domain leaves its key variable name unset"
-  expect complaint("&domain lev=5*1, name='A' grid(") == "1:13 too_many_values"
-  expect complaint("{two}&domain lev(5)=1 /") == "3:13 out_of_bounds"
-  expect complaint("{two}&domain top=1/3") == "3:15 bad_syntax"
-  expect complaint("{two}&domain name='B', grid=2 /") == "3:1 too_many_records"
+  expect complaint("{two}&domain /", declared, listed) == "3:1 unset_key"
+  expect message("{two}&domain /", declared, listed)
+    == "this copy of group domain leaves its key variable name unset"
+  expect complaint("&domain lev=5*1, name='A' grid(", declared, listed) == "1:13 too_many_values"
+  expect complaint("{two}&domain lev(5)=1 /", declared, listed) == "3:13 out_of_bounds"
+  expect complaint("{two}&domain top=1/3", declared, listed) == "3:15 bad_syntax"
+  expect complaint("{two}&domain name='B', grid=2 /", declared, listed) == "3:1 too_many_records"
 }
 
 test complaint {
-  "&req /\n&req /\n&req / &req /\n&nope /"  => "3:8 too_many_records"
-  "&req /\n&req /\n&req /\n $req item=1 $"  => "4:2 too_many_records"
-  "&req /\n&req /\n&req /\n&req item=1,2 /" => "4:13 too_many_values"
-  "&req /\n&req /\n&req /\n&req item=1/3"   => "4:13 bad_syntax"
-  "&req item='a' nope=1 /"                  => "1:11 wrong_type"
-  "&req nope=1 item='a' /"                  => "1:6 unknown_variable"
+  "&req /\n&req /\n&req / &req /\n&nope /", declared, listed  => "3:8 too_many_records"
+  "&req /\n&req /\n&req /\n $req item=1 $", declared, listed  => "4:2 too_many_records"
+  "&req /\n&req /\n&req /\n&req item=1,2 /", declared, listed => "4:13 too_many_values"
+  "&req /\n&req /\n&req /\n&req item=1/3", declared, listed   => "4:13 bad_syntax"
+  "&req item='a' nope=1 /", declared, listed                  => "1:11 wrong_type"
+  "&req nope=1 item='a' /", declared, listed                  => "1:6 unknown_variable"
 }
 
 test message {
-  "&req / &req / &req / &REQ /" => "too many records: group req has a limit of 3"
+  "&req / &req / &req / &REQ /", declared, listed => "too many records: group req has a limit of 3"
 }
 
 test "a bad list is refused before any text is read" {

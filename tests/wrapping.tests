@@ -1,18 +1,13 @@
 // Cases of how the compact text is kept within 80 columns.
 
+import ./helpers { declare }
 import /namelist { parse }
 import /src/declarations { Declaration }
-import /src/shape { Bounds }
-import /src/value { Type }
-
-fn declare(name: Str, element_type: Type, shape: [Bounds]) -> Declaration {
-  Declaration { group: "g", name, element_type, shape }
-}
 
 const declared: List<Declaration> = [
-  declare("path", :character(200), []),
-  declare("lev", :integer32, [Bounds { lower: 1, upper: 30 }]),
-  declare("q", :integer32, List.filled(8, Bounds { lower: 1000000000, upper: 1000000001 })),
+  declare("path", :character(200)),
+  declare("lev", :integer32, [(1, 30)]),
+  declare("q", :integer32, List.filled(8, (1000000000, 1000000001))),
 ]
 
 // The lines of the compact text that are inside its one group.
@@ -48,7 +43,7 @@ test "a first value moves to a new line if it would end past column 79" {
     == [" path =", "   '{letters(70)}'", "   ! line 1, col 4"]
 }
 
-const paths: List<Declaration> = [declare("p", :character(200), [Bounds { lower: 1, upper: 3 }])]
+const paths: List<Declaration> = [declare("p", :character(200), [(1, 3)])]
 
 test "a repeat count moves with its value" {
   expect wrapped("&g p=3*'{letters(71)}' /", paths)
@@ -64,7 +59,7 @@ test "subscripts break after the last comma that fits" {
 // Sets one slice of an array whose name is this long, and shows that name as `a`.
 fn wrapped_slice(name_size: Size) -> List<Text> {
   name = letters(name_size)
-  shape = [Bounds { lower: 1000000000, upper: 1000000002 }, Bounds { lower: 1, upper: 2 }]
+  shape: List<(i32, i32)> = [(1000000000, 1000000002), (1, 2)]
   wrapped("&g {name}(::2, 1)=7, 8 /", [declare(name, :integer32, shape)])
     .map(line => line.replace(name, "a"))
 }
@@ -82,7 +77,7 @@ test "if no comma fits, subscripts start on a new line" {
 
 test "a name is never broken" {
   name = letters(100)
-  long = [Declaration { ..declare(name, :integer32, []), group: name }]
+  long = [declare(name, :integer32, group: name)]
   expect parse("&{name}\n{name}=7 /", long).compact().utf8_lossy()
     == "&{name}\n {name} =\n   7  ! line 2, col 1\n/\n"
 }
@@ -123,7 +118,7 @@ test "a string of any length reads back, whatever its lines look like" {
 
 test "the longest complex value fits on a new line" {
   real = "-0.0000012345678901234567"
-  pairs = [declare(letters(63), :complex64, [Bounds { lower: 1, upper: 1000 }])]
+  pairs = [declare(letters(63), :complex64, [(1, 1000)])]
   expect wrapped("&g {letters(63)}=1000*({real},{real}) /", pairs)
     == [" {letters(63)} =", "   1000*({real},{real})  ! line 1, col 4"]
 }
