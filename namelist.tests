@@ -112,36 +112,6 @@ test complaint {
   "&g / &ouptut /", declared                 => "1:6 unknown_group"
 }
 
-const three_lists: List<Declaration> = [
-  declare("a", :integer32, [(1, 6)]),
-  declare("s", :character(8), [(1, 3)]),
-  declare("l", :logical, [(1, 3)]),
-  declare("n", :integer32, group: "h"),
-]
-
-test "a line of values outside any group is refused" {
-  (text, line, column) = each(
-    ("&g a = 1, 2 /\n  3, 4\n/\n", 2, 3),
-    ("$g a = 1, 2 $\n 2*3 4 $end\n", 2, 2),
-    ("&g s = 'x' /\n , 'a!b' ! more\n&h n = 1 /", 2, 2),
-    ("&g l = T /\n! note\n\n.false., T /", 4, 1),
-    ("(1.0, 2.0) 1d999\n&g a = 1 /", 1, 1),
-  )
-
-  expect parse(text.replace("\n", each("\n", "\r\n", "\r")), three_lists) fails refusal
-    and refusal
-      == Refusal(:bad_syntax, Position { line, column }, "these values are outside any group")
-}
-
-test "a line that has other words, or no value, is skipped" {
-  text = "&g a = 1 /\n2 levels were added\n08/01/2027\n1. Grid\n, , 2*\n/\n! 3, 4\n&h n = 5 /\n"
-  reading = parse(text.replace("\n", each("\n", "\r\n", "\r")), three_lists)
-  expect reading.settings().map(each => (each.value, each.position.line))
-    == [(:integer(1), 1), (:integer(5), 8)]
-  expect reading.elements(0) == [0, none, none, none, none, none] and reading.elements(3) == [1]
-  expect reading.elements(each(1, 2)).all(held => held is none)
-}
-
 test "bad declarations are refused" {
   widest = (i32.min_value(), i32.max_value())
   bad = each(

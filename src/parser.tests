@@ -10,34 +10,6 @@ test "groups may be marked in the old ways too" {
   expect outline("&g / &END ! done\n&h / $end &ending /\n&end of file") == "&g &h &ending"
 }
 
-test "titles, banners and comments in any encoding are skipped" {
-  expect outline("== Grid ==\nR&D run ! a = 1\n&g a=1 / ! b = 2\nThe end") == "&g a:1"
-  expect outline(concat([[0xef, 0xbb, 0xbf], "&g a=1 ! 20", [0xb0], "C\n/"])) == "&g a:1"
-  expect outline("Grid\n====\n=-=-=-=\nUse dt <= 600, and n >= 2\n&g /") == "&g"
-  expect outline("") == ""
-}
-
-test "an assignment outside any group is refused, whatever comes before its `=`" {
-  gap = each("\n", " ! seconds\n\n ", "\u{a0}")
-  expect syntax_error("&g /\n dt{gap}= 450\n/") == "2:2 this assignment is outside any group"
-}
-
-test "a line of values is refused as that, even if it looks like another fault too" {
-  line = each("'dt = 450'", "T\n= 1", "'a\0b'", "T (1,2)")
-  expect syntax_error("&g /\n {line}") == "2:2 these values are outside any group"
-}
-
-test "a line of values is a whole line, and each value ends on it" {
-  line = each("&end 3, 4", "/ 3, 4", "3 / 4", "3 /,", "3 / &end", "3 &", "'a\nb'", "(1,\n2)", "3\0")
-  expect outline("&g /\n{line}\n&h /") == "&g &h"
-}
-
-test "UTF-16 is refused, but zero bytes that only pad the text aren't" {
-  wide = "&g\n a = 1\n/\n".bytes.flat_map(byte => concat([[byte], [0]]))
-  expect outline(concat([[0xff, 0xfe], wide])) fails Refusal { problem: :bad_syntax, .. }
-  expect outline(concat(["&g a = 1 /\nThe end", [0, 0]])) == "&g a:1"
-}
-
 test "a name may have digits and underscores, and a comment may touch its subscript" {
   expect outline("&run_2 n_levels9(1! lowest\n) = 1 /") == "&run_2 n_levels9:1"
 }

@@ -1,7 +1,7 @@
 // Cases of lines outside any group, which are refused if skipping them would lose some input.
 
-import ./helpers { declare }
-import /namelist { parse_repeating }
+import ./helpers { declare, outline }
+import /namelist { parse, parse_repeating }
 import /src/declarations { Declaration }
 import /src/refusal { Position, Refusal }
 import /src/repeating { RepeatingGroup }
@@ -22,6 +22,65 @@ fn on_line_two(column: Int, message: Str) -> Refusal {
 // The compact text, if this line comes after a `/` that should have been removed.
 fn after_old_end(line: Str) -> Text {
   parse_repeating("&output sites = 'Perth' /\n  {line}\n/\n", declared, []).compact().utf8_lossy()
+}
+
+test "titles, banners and comments in any encoding are skipped" {
+  expect outline("== Grid ==\nR&D run ! a = 1\n&g a=1 / ! b = 2\nThe end") == "&g a:1"
+  expect outline(concat([[0xef, 0xbb, 0xbf], "&g a=1 ! 20", [0xb0], "C\n/"])) == "&g a:1"
+  expect outline("Grid\n====\n=-=-=-=\nUse dt <= 600, and n >= 2\n&g /") == "&g"
+  expect outline("") == ""
+}
+
+const three_lists: List<Declaration> = [
+  declare("a", :integer32, [(1, 6)]),
+  declare("s", :character(8), [(1, 3)]),
+  declare("l", :logical, [(1, 3)]),
+  declare("n", :integer32, group: "h"),
+]
+
+test "a line of values outside any group is refused" {
+  (text, line, column) = each(
+    ("&g a = 1, 2 /\n  3, 4\n/\n", 2, 3),
+    ("$g a = 1, 2 $\n 2*3 4 $end\n", 2, 2),
+    ("&g s = 'x' /\n , 'a!b' ! more\n&h n = 1 /", 2, 2),
+    ("&g l = T /\n! note\n\n.false., T /", 4, 1),
+    ("(1.0, 2.0) 1d999\n&g a = 1 /", 1, 1),
+  )
+
+  expect parse(text.replace("\n", each("\n", "\r\n", "\r")), three_lists) fails refusal
+    and refusal
+      == Refusal(:bad_syntax, Position { line, column }, "these values are outside any group")
+}
+
+test "a line that has other words, or no value, is skipped" {
+  text = "&g a = 1 /\n2 levels were added\n08/01/2027\n1. Grid\n, , 2*\n/\n! 3, 4\n&h n = 5 /\n"
+  reading = parse(text.replace("\n", each("\n", "\r\n", "\r")), three_lists)
+  expect reading.settings().map(each => (each.value, each.position.line))
+    == [(:integer(1), 1), (:integer(5), 8)]
+  expect reading.elements(0) == [0, none, none, none, none, none] and reading.elements(3) == [1]
+  expect reading.elements(each(1, 2)).all(held => held is none)
+}
+
+test "a line of values is refused as that, even if it looks like another fault too" {
+  line = each("'dt = 450'", "T\n= 1", "'a\0b'", "T (1,2)")
+  expect outline("&g /\n {line}") fails refusal
+    and refusal == on_line_two(2, "these values are outside any group")
+}
+
+test "a line of values is a whole line, and each value ends on it" {
+  line = each("&end 3, 4", "/ 3, 4", "3 / 4", "3 /,", "3 / &end", "3 &", "'a\nb'", "(1,\n2)", "3\0")
+  expect outline("&g /\n{line}\n&h /") == "&g &h"
+}
+
+test "a comment may follow a string with a `!` on a line of values" {
+  expect after_old_end("'Darwin!' ! hourly = T") fails refusal
+    and refusal == on_line_two(3, "these values are outside any group")
+}
+
+test "an assignment outside any group is refused, whatever comes before its `=`" {
+  gap = each("\n", " ! seconds\n\n ", "\u{a0}")
+  expect outline("&g /\n dt{gap}= 450\n/") fails refusal
+    and refusal == on_line_two(2, "this assignment is outside any group")
 }
 
 test "a stray assignment is refused after a string with a `!`, or with a vertical tab" {
@@ -51,11 +110,6 @@ test "a `!` that isn't among the values that its line begins with starts a comme
   )
 
   expect after_old_end(line) == "&output\n sites(1) = 'Perth'  ! line 1, col 9\n/\n"
-}
-
-test "a comment may follow a string with a `!` on a line of values" {
-  expect after_old_end("'Darwin!' ! hourly = T") fails refusal
-    and refusal == on_line_two(3, "these values are outside any group")
 }
 
 fn between_copies(line: Str) -> Text { "&d n=1 /\n{line}\n&d n=3 /" }

@@ -1,9 +1,9 @@
-// Draws lines from the parts that a list has, and puts them before, between and after generated
-// groups. One that has an assignment or nothing but values is refused, and prose changes nothing.
+// Draws lines, and puts them before, between and after generated groups. One that has an
+// assignment, a hidden group or nothing but values is refused, and prose changes nothing.
 
 import random { Rng }
-import ./samples { Sample, one_of, samples }
-import /namelist { parse }
+import ./samples { Sample, one_of, repeating_samples, samples }
+import /namelist { parse, parse_repeating }
 import /src/refusal { Position, Refusal }
 
 const values: List<Text> = [
@@ -182,5 +182,39 @@ test "after a word that isn't a value, a `!` starts a comment even between quote
   for gap in draw_gaps(edit rng, seed) {
     words = draw_list(edit rng) + [one_of(edit rng, other_words), "'a!'", draw_assignment(edit rng)]
     expect gap.read_with(words.join(" ")) == gap.read_with("")
+  }
+}
+
+test "an assignment that has lost its group is refused" (seed: u64, is_pasted: Bool) {
+  for sample in samples(seed) {
+    start = sample.assignments.last()?.position else continue
+    lines = sample.text.split('\n').list()
+    stray = lines[start.line - 1..].join("\n")[start.column - 1..]
+    text = stray.replace(" =", if is_pasted { "\u{a0}=" } else { " =" })
+    expect parse(text, sample.declared) fails Refusal { problem: :bad_syntax, .. }
+  }
+}
+
+const debris: List<Text> = ["\u{feff}", "\u{a0}", "/"]
+
+test "no copy is hidden by what joining or pasting leaves before its mark" (seed: u64) {
+  var rng = random.new(seed)
+  gaps: List<Text> = [""] + blanks
+  for sample in repeating_samples(seed) {
+    _ = parse_repeating(sample.text, sample.declared, sample.repeating) catch _ { continue }
+    for written in sample.copies {
+      // The copy moves to the next line, and gets some debris before it.
+      Position { line, column } = written.position
+      mark = sample.text.split('\n').list()[..line - 1].sum(each => each.size + 1) + column - 1
+      indent = one_of(edit rng, gaps)
+      var text = "{sample.text[..mark]}\n{indent}"
+      for _ in 0..=rng.below(3) { text.add(one_of(edit rng, debris) + one_of(edit rng, gaps)) }
+
+      text.add(sample.text[mark..])
+
+      expect parse_repeating(text, sample.declared, sample.repeating) fails refusal
+        and refusal.problem == :bad_syntax
+        and refusal.position == Position { line: line + 1, column: indent.size + 1 }
+    }
   }
 }
