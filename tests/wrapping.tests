@@ -19,6 +19,34 @@ fn wrapped(text: Str, declarations: [Declaration] = declared) -> List<Text> {
 
 fn letters(count: Size) -> Text { "x".repeat(count) }
 
+test "a long list is wrapped, and still reads back" {
+  levels = [declare("levels", :real64, [(1, 100)])]
+  numbers = List.filled_by(100, level => "{level}.25").join(" ")
+  reading = parse("&g levels = {numbers} /", levels)
+  lines = reading.compact().utf8_lossy().lines().map(line => line.size)
+  expect lines.size > 3 and lines.all(width => width <= 80)
+
+  again = parse(reading.compact(), levels)
+  expect again.settings().map(each => each.value) == reading.settings().map(each => each.value)
+}
+
+test "a value moves to a new line only if its comma wouldn't fit" {
+  strings = [declare("p", :character(99), [(1, 3)])]
+  size = each(60..90)
+  first = "'{"x".repeat(size)}'"
+  lines = parse("&g p = {first} 'y' 'a long one' /", strings).compact().utf8_lossy().lines()
+  alone = " p = {first},"
+  both = "{alone} 'y',"
+  if alone.size <= 80 {
+    expect lines[1] == if both.size <= 80 { both } else { alone }
+  } else if "   {first},".size <= 80 {
+    expect lines[1..3] == [" p =", "   {first},"]
+  } else {
+    expect lines[1] == " p =" and lines[2].size == min(80, "   {first}".size - 1)
+    expect lines[2..4].join("") == "   {first}, 'y', 'a long one'  ! line 1, col 4"
+  }
+}
+
 test "a comment follows the last value only if it ends by column 80" {
   nine = "10001,10002,10003,10004,10005,10006,10007,10008,10009"
   expect wrapped("&g lev={nine} /") == [
