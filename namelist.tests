@@ -1,6 +1,6 @@
 // Cases of how assignments fill their variables, and of bad assignments and declarations.
 
-import ./tests/helpers { complaint, declare, message }
+import ./tests/helpers { complaint, declare, message, two_groups }
 
 const declared: List<Declaration> = [
   declare("a", :integer32, [(1, 6)]),
@@ -61,6 +61,12 @@ test "a carriage return alone ends a line, and so a comment" {
   text = "! Levels\r&g\r a = 1, ! lowest\r 2\r/\r"
   expect values(text) == "1 2 . . . ."
   expect show(text, 0, setting => "{setting.position.line}") == "3 4 . . . ."
+}
+
+test "a string runs over a line end, so a missing quote can swallow an assignment" {
+  reading = parse("&g path='/data/run\n dt=450 ! grid of 5'\n/", two_groups)
+  expect reading.elements(0) == [none] and reading.elements(4) == [0]
+  expect reading.settings()[0].value == :string(concat(["/data/run dt=450 ! grid of 5"]))
 }
 
 test "each overwritten assignment is reported with the one that overwrote it" {

@@ -1,7 +1,7 @@
 // Which slices and values the compact text has.
 
 import random
-import ./helpers { declare }
+import ./helpers { declare, two_groups }
 import /namelist { Reading, parse }
 import /src/declarations { Declaration }
 import /src/value { Value }
@@ -48,6 +48,19 @@ test "the compact text sets each element once, and names its assignment" {
 test "the compact text keeps an empty group, and adds none" {
   expect compact("&g a = ,, /") == "&g\n/\n"
   expect compact("! nothing") == ""
+}
+
+test "what two strides leave of an assignment is written with strides" {
+  expect parse("&g q=24*0 q(::2)=12*1 q(::3)=8*2 /", two_groups).compact().utf8_lossy() == """
+    &g
+     q(2:20:6) = 4*0  ! line 1, col 4
+     q(6:24:6) = 4*0  ! line 1, col 4
+     q(3:21:6) = 4*1  ! line 1, col 11
+     q(5:23:6) = 4*1  ! line 1, col 11
+     q(1:22:3) = 8*2  ! line 1, col 23
+    /
+
+    """
 }
 
 test "two strides over ten years of hours leave a short compact text" {
@@ -130,4 +143,9 @@ test "only values with the same bits share a repeat count" {
   reading = parse("&g x = 0, -0, nan, NaN\nz = (1,0), (1.0,0), (1,-0) /", numbers)
   expect reading.compact().utf8_lossy().lines()[1..3]
     == [" x = 0, -0, 2*NaN  ! line 1, col 4", " z = 2*(1,0), (1,-0)  ! line 2, col 1"]
+}
+
+test "a real that's too small is a zero with its sign" {
+  expect parse("&g x=1e-50, -1e-50 /", two_groups).compact().utf8_lossy().lines()[1]
+    == " x = 0, -0  ! line 1, col 4"
 }

@@ -1,6 +1,7 @@
-// A text means the same with any kind of line end, and is refused in a wide encoding.
+// A text means the same with any kind of line end, or after a byte order mark. It's refused in a
+// wide encoding.
 
-import ./helpers { outline }
+import ./helpers { complaint, outline, two_groups }
 import ./samples { Sample, samples }
 import /namelist { parse }
 import /src/refusal { Refusal }
@@ -42,4 +43,10 @@ test "a text means the same however its lines end" (seed: u64) {
   for sample in samples(seed) {
     for line_end in ["\r\n", "\r"] { expect outcome(sample, line_end) == outcome(sample, "\n") }
   }
+}
+
+test "columns don't count a byte order mark that begins the text" {
+  expect complaint("\u{feff}&g dt=x /", two_groups) == "1:7 wrong_type"
+  expect parse("\u{feff}&g dt=1 /", two_groups).compact().utf8_lossy().lines()[1]
+    == " dt = 1  ! line 1, col 4"
 }

@@ -23,6 +23,16 @@ pub fn declare(
   }
 }
 
+pub const two_groups: List<Declaration> = [
+  declare("dt", :integer32),
+  declare("Lev", :integer32, [(1, 6)]),
+  declare("q", :integer32, [(1, 24)]),
+  declare("x", :real32, [(1, 2)]),
+  declare("path", :character(40)),
+  declare("on", :logical, group: "d"),
+  declare("n", :integer32, [(1, 1)], group: "d"),
+]
+
 pub fn place(position: Position?) -> Text {
   known = position else panic("only a bad declaration has no position")
   "{known.line}:{known.column}"

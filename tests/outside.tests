@@ -1,6 +1,6 @@
 // Cases of lines outside any group, which are refused if skipping them would lose some input.
 
-import ./helpers { declare, outline }
+import ./helpers { declare, outline, two_groups }
 import /namelist { parse, parse_repeating }
 import /src/declarations { Declaration }
 import /src/refusal { Position, Refusal }
@@ -134,4 +134,24 @@ test "a stray `/` is skipped if no group follows it on its line" {
 test "a group may follow the text's own byte order mark, or the `/` that ends another" {
   expect record_count("\u{feff}&d /") == 1
   expect record_count("&d n=1\n/ &d /") == 2
+}
+
+test "a line is refused for a hidden group or a zero byte before it is for an assignment" {
+  (line, message) = each(
+    ("/ &d on=T /", "this group follows a stray `/` or an invisible character"),
+    ("dt = 1\0x", "this line has a zero byte, so the text may be UTF-16"),
+  )
+
+  expect parse("&g dt=1 /\n{line}", two_groups) fails refusal and refusal == on_line_two(1, message)
+}
+
+test "a name that only begins with `end` is a group's" {
+  expect parse("&g dt=1 /\n\u{a0}&endx /", two_groups) fails refusal
+    and refusal == on_line_two(1, "this group follows a stray `/` or an invisible character")
+}
+
+test "a spare `&end` hides neither an assignment nor a group" {
+  expect parse("&g dt=1 /\n&end dt = 1", two_groups) fails refusal
+    and refusal == on_line_two(6, "this assignment is outside any group")
+  expect parse("&g dt=1 /\n&end &d /", two_groups).compact().ends_with("\n&d\n/\n")
 }

@@ -1,6 +1,6 @@
 // Cases of groups whose copies are read as records.
 
-import ./helpers { complaint, declare, message, place }
+import ./helpers { complaint, declare, message, place, two_groups }
 import /namelist { Reading, parse_repeating }
 import /src/declarations { Declaration }
 import /src/refusal { Refusal }
@@ -109,6 +109,41 @@ test "a key finds only a record of its own group" {
     == [0, 1, 0, 1, 0]
 }
 
+test "a logical key compares as a value, and is named as the list spells it" {
+  keyed = [RepeatingGroup { group: "d", limit: 2, keys: ["ON"] }]
+  text = "&d on=T, n=1 /\n&d on=.false. /\n&d n=2, on=.TRUE. /"
+  reading = parse_repeating(text, two_groups, keyed)
+  expect reading.records("d").size == 2
+  expect reading.compact().utf8_lossy() == """
+    &d
+     on = T  ! line 3, col 9
+     n = 2  ! line 3, col 4
+    /
+    &d
+     on = F  ! line 2, col 4
+    /
+
+    """
+  expect complaint("&d n=1 /", two_groups, keyed) == "1:1 unset_key"
+  expect message("&d n=1 /", two_groups, keyed)
+    == "this copy of group d leaves its key variable ON unset"
+}
+
+test "a fault is refused in the same way whether or not its group repeats" {
+  (text, fault, words) = each(
+    ("&g lev(::0)=1 /", "1:8 bad_subscript", "subscript 1 of Lev has a stride of 0"),
+    ("&g lev(4:3)=1 /", "1:8 bad_subscript", "subscript 1 of Lev selects nothing"),
+    ("&g nope=1 /", "1:4 unknown_variable", "group g has no variable nope"),
+    ("&g lev=7*1, x /", "1:13 wrong_type", "Lev takes a 32-bit integer"),
+    ("&g path='a /", "1:9 bad_syntax", "this string is never closed"),
+    ("&h /", "1:1 unknown_group", "there is no group h"),
+  )
+
+  repeating = List.filled(each(0, 1), RepeatingGroup { group: "g", limit: 9 })
+  expect complaint(text, two_groups, repeating) == fault
+  expect message(text, two_groups, repeating) == words
+}
+
 test "a copy is refused for its own faults, then for an unset key, and then for the limit" {
   one = "&domain name='A', grid=1 /\n"
   two = "{one}&domain name='B', grid=1 /\n"
@@ -160,4 +195,15 @@ test "a bad key variable is refused before any text is read" {
   bad = RepeatingGroup { ..domain, keys: ["name", key] }
   expect parse_repeating(each("", "&"), declared, [req, bad]) fails refusal
     and refusal == Refusal(:bad_declaration, none, "repeating group `domain` {fault}")
+}
+
+test "an array of one element isn't a key, but a bad declaration is refused first" {
+  keyed = [RepeatingGroup { group: "d", limit: 2, keys: ["n"] }]
+  bad_key = "repeating group `d` has a key `n` that isn't a scalar integer, logical or string"
+  expect parse_repeating("", two_groups, keyed) fails refusal
+    and refusal == Refusal(:bad_declaration, none, bad_key)
+
+  twice = two_groups + [declare("DT", :integer32, group: "G")]
+  expect parse_repeating("", twice, keyed) fails refusal
+    and refusal == Refusal(:bad_declaration, none, "variable `DT` of group `G` is declared twice")
 }
