@@ -1,15 +1,15 @@
 // Parses the list of values that follows an `=`.
 
 import ./refusal { Position, Refusal }
-import ./scanner { Scanner }
+import ./scanner { Scanner, whitespace }
 import ./value { Literal, digits }
 
 // A value with its repeat count, or with no literal, that many empty slots.
 pub data Item { position: Position, count: Int, literal: Literal? } where count >= 1
 
 const group_ends = ascii_set("/&$")
-const separators = ascii_set_where(c => c is ' ' | 9..=13 | ',')
-const item_ends = ascii_set_where(c => c is ' ' | 9..=13 | ',' | '!' | '/' | '&' | '$')
+const separators = ascii_set_where(c => whitespace.has(c) or c == ',')
+const item_ends = ascii_set_where(c => whitespace.has(c) or c is ',' | '!' | '/' | '&' | '$')
 const complex_part_ends = ascii_set_where(c => item_ends.has(c) or c == ')')
 
 // Reads up to the next assignment, or the end of the group.
@@ -20,7 +20,7 @@ pub fn parse_items(edit scanner: Scanner) -> List<Item> fails Refusal {
   loop {
     decreases scanner.rest.size
 
-    scanner.skip_blanks()
+    scanner.skip_whitespace()
     if is_at(scanner, group_ends) or is_at_assignment(scanner) { return items }
 
     position = scanner.position
@@ -67,7 +67,7 @@ fn is_at(scanner: Scanner, ends: AsciiSet) -> Bool {
 fn is_at_assignment(scanner: Scanner) -> Bool {
   var ahead = copy scanner
   if ahead.name() is none { return false }
-  ahead.skip_blanks()
+  ahead.skip_whitespace()
   ahead.rest.first() is some('=' | '(')
 }
 
@@ -110,9 +110,9 @@ fn parse_literal(edit scanner: Scanner) -> Literal fails Refusal {
 }
 
 fn parse_complex_part(edit scanner: Scanner, end: u8) -> List<u8> fails Refusal {
-  scanner.skip_blanks()
+  scanner.skip_whitespace()
   part = scanner.word(complex_part_ends)
-  scanner.skip_blanks()
+  scanner.skip_whitespace()
   if not scanner.accept(end) { fail scanner.expected("`{Char(end)}` in a complex value") }
   part
 }

@@ -2,7 +2,7 @@
 
 import ./items { Item, parse_items, skip_values }
 import ./refusal { Position, Refusal }
-import ./scanner { Scanner, blanks, byte_order_mark, name_bytes }
+import ./scanner { Scanner, byte_order_mark, name_bytes, whitespace }
 import ./section { Subscript, Triplet }
 
 // A name in lower case, and where it was written.
@@ -13,8 +13,8 @@ pub data PlacedSubscript { subscript: Subscript, position: Position }
 pub data Statement { name: Name, subscripts: List<PlacedSubscript>, items: List<Item> }
 
 const prose_ends = ascii_set("\r\n!")
-const padding = ascii_set_where(c => c is 0 | ' ' | 9..=13)
-const index_ends = ascii_set_where(c => c is ' ' | 9..=13 | '!' | ',' | ':' | ')')
+const padding = ascii_set_where(c => whitespace.has(c) or c == 0)
+const index_ends = ascii_set_where(c => whitespace.has(c) or c is '!' | ',' | ':' | ')')
 const no_break_space: [u8; 2] = [0xc2, 0xa0]
 
 // Moves past the next `&name` or `$name`. Returns none at the end of the text.
@@ -29,7 +29,7 @@ pub fn next_group(edit scanner: Scanner) -> Name? fails Refusal {
     decreases scanner.rest.size
     invariant scanner.rest.size <= old scanner.rest.size
 
-    scanner.skip_blanks()
+    scanner.skip_whitespace()
     if scanner.rest.is_empty() { return none }
 
     position = scanner.position
@@ -49,8 +49,8 @@ pub fn next_group(edit scanner: Scanner) -> Name? fails Refusal {
 pub fn next_statement(edit scanner: Scanner, group: Name) -> Statement? fails Refusal {
   claim if succeeds { scanner.rest.size < old scanner.rest.size }
 
-  scanner.skip_blanks()
-  while scanner.accept(',') { scanner.skip_blanks() }
+  scanner.skip_whitespace()
+  while scanner.accept(',') { scanner.skip_whitespace() }
   if accept_group_end(edit scanner, group) {
     finish_closing_line(edit scanner)
     return none
@@ -59,7 +59,7 @@ pub fn next_statement(edit scanner: Scanner, group: Name) -> Statement? fails Re
   position = scanner.position
   text = scanner.name() else fail scanner.expected("a variable's name")
   subscripts = parse_subscripts(edit scanner)
-  scanner.skip_blanks()
+  scanner.skip_whitespace()
   if not scanner.accept('=') { fail scanner.expected("`=`") }
   Statement { name: Name { text, position }, subscripts, items: parse_items(edit scanner) }
 }
@@ -94,10 +94,10 @@ fn finish_closing_line(edit scanner: Scanner) fails Refusal {
   claim scanner.rest.size <= old scanner.rest.size
 
   line = scanner.position.line
-  scanner.skip_blanks()
+  scanner.skip_whitespace()
   while scanner.position.line == line and is_at_end_mark(scanner) {
     scanner.advance("&end".size)
-    scanner.skip_blanks()
+    scanner.skip_whitespace()
   }
 
   if scanner.position.line == line
@@ -140,7 +140,7 @@ fn has_hidden_group(line: Scanner) -> Bool {
   while accept_debris(edit ahead) {
     decreases ahead.rest.size
 
-    ahead.skip_blanks()
+    ahead.skip_whitespace()
   }
 
   accept_group_mark(edit ahead) and ahead.name() is some(name) and name != "end"
@@ -153,7 +153,7 @@ fn accept_debris(edit scanner: Scanner) -> Bool {
 
 // Whether the rest of a line has nothing but perhaps a group's end, and then perhaps a comment.
 fn is_list_ending(rest: [u8]) -> Bool {
-  match rest.cut('!').0.trim_end_chars(blanks).utf8_lossy().lower_ascii() {
+  match rest.cut('!').0.trim_end_chars(whitespace).utf8_lossy().lower_ascii() {
     "" | "/" | "$" | "$end" | "&end" => true
     else => false
   }
@@ -171,7 +171,7 @@ fn skip_prose(edit scanner: Scanner, values_size: Size) fails Refusal {
   size = values_size + scanner.rest[values_size..].find_in_or_end(prose_ends)
   line = copy scanner.rest[..size]
   scanner.advance(size)
-  scanner.skip_blanks()
+  scanner.skip_whitespace()
 
   // In UTF-16 and UTF-32 every line has zero bytes, so whole groups would pass for prose.
   if line.trim_end_chars(padding).has(0) {
@@ -193,19 +193,19 @@ fn skip_prose(edit scanner: Scanner, values_size: Size) fails Refusal {
 fn is_assignment(before: [u8], after: [u8]) -> Bool {
   after.starts_with("=")
     and not after.starts_with("==")
-    and before.trim_end_chars(blanks).last() is some(last)
+    and before.trim_end_chars(whitespace).last() is some(last)
     and (name_bytes.has(last) or last == ')' or last >= 0x80)
 }
 
 fn parse_subscripts(edit scanner: Scanner) -> List<PlacedSubscript> fails Refusal {
   claim scanner.rest.size <= old scanner.rest.size
 
-  scanner.skip_blanks()
+  scanner.skip_whitespace()
   if not scanner.accept('(') { return [] }
 
   var subscripts = List<PlacedSubscript>()
   loop {
-    scanner.skip_blanks()
+    scanner.skip_whitespace()
     position = scanner.position
     subscripts.push(PlacedSubscript { position, subscript: parse_subscript(edit scanner) })
     if scanner.accept(')') { return subscripts }
@@ -226,13 +226,13 @@ fn parse_subscript(edit scanner: Scanner) -> Subscript fails Refusal {
   :triplet(Triplet { from, to, stride })
 }
 
-// Reads an integer with the blanks around it. Returns none if it was left out.
+// Reads an integer with the whitespace around it. Returns none if it was left out.
 fn parse_index(edit scanner: Scanner) -> Int? fails Refusal {
-  scanner.skip_blanks()
+  scanner.skip_whitespace()
   position = scanner.position
   word = scanner.word(index_ends)
   if word.is_empty() { return none }
 
-  scanner.skip_blanks()
+  scanner.skip_whitespace()
   word.to_int() else fail Refusal(:bad_syntax, position, "expected a 64-bit integer in a subscript")
 }

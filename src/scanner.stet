@@ -3,8 +3,11 @@
 
 import ./refusal { Position, Refusal }
 
-pub const blanks = ascii_set_where(c => c is ' ' | 9..=13)
+// A space, a tab, a vertical tab or a form feed.
+const blanks = ascii_set(" \t\u{b}\u{c}")
 const line_ends = ascii_set("\r\n")
+pub const whitespace = ascii_set_where(c => blanks.has(c) or line_ends.has(c))
+
 pub const name_bytes = ascii_set_where(c => c is 'a'..='z' | 'A'..='Z' | '0'..='9' | '_' | '%')
 pub const byte_order_mark: [u8; 3] = [0xef, 0xbb, 0xbf]
 
@@ -83,12 +86,12 @@ pub fn Scanner.accept_all(edit self, bytes: [u8]) -> Bool {
 }
 
 // Moves past blanks, line ends and comments.
-pub fn Scanner.skip_blanks(edit self) {
+pub fn Scanner.skip_whitespace(edit self) {
   claim @rest.size <= old @rest.size
   claim @rest.first() is not some(' ' | 9..=13 | '!')
 
   loop {
-    @advance(@rest.skip(0, blanks))
+    @advance(@rest.skip(0, whitespace))
     if not @accept('!') { return }
     @advance(@rest.find_in_or_end(line_ends))
   }
