@@ -1,6 +1,9 @@
 // Parses groups and their assignments, without knowing what the variables are.
 
 import ./items { Item, parse_items, skip_values }
+import ./marks {
+  accept_closing_mark, accept_end_mark, accept_group_mark, is_at_group_mark, skip_end_marks,
+}
 import ./refusal { Position, Refusal }
 import ./scanner { Scanner, byte_order_mark, name_bytes, whitespace }
 import ./section { Subscript, Triplet }
@@ -33,10 +36,11 @@ pub fn next_group(edit scanner: Scanner) -> Name? fails Refusal {
     if scanner.rest.is_empty() { return none }
 
     position = scanner.position
-    if accept_group_mark(edit scanner) {
-      text = scanner.name() else fail scanner.expected("a group's name")
-      if text != "end" { return Name { text, position } }  // Some files have both `/` and `&end`.
+    if accept_end_mark(edit scanner) {
       end_mark_line = position.line
+    } else if accept_group_mark(edit scanner) {
+      text = scanner.name() else fail scanner.expected("a group's name")
+      return Name { text, position }
     } else if position.line == end_mark_line {
       skip_prose(edit scanner, values_size: 0)
     } else {
@@ -64,8 +68,6 @@ pub fn next_statement(edit scanner: Scanner, group: Name) -> Statement? fails Re
   Statement { name: Name { text, position }, subscripts, items: parse_items(edit scanner) }
 }
 
-fn accept_group_mark(edit scanner: Scanner) -> Bool { scanner.accept('&') or scanner.accept('$') }
-
 fn accept_group_end(edit scanner: Scanner, group: Name) -> Bool fails Refusal {
   claim scanner.rest.size <= old scanner.rest.size
   claim if succeeds and result { scanner.rest.size < old scanner.rest.size }
@@ -75,17 +77,14 @@ fn accept_group_end(edit scanner: Scanner, group: Name) -> Bool fails Refusal {
   }
 
   position = scanner.position
-  is_dollar = scanner.rest.starts_with("$")
-  if not accept_group_mark(edit scanner) { return scanner.accept('/') }
+  if accept_closing_mark(edit scanner) { return true }
+  if not accept_group_mark(edit scanner) { return false }
 
   name = scanner.name() else {
-    if is_dollar { return true }
-
     // Its author meant to continue the line, so ending the group here would lose the next one.
     fail Refusal(:bad_syntax, position, "a namelist's lines go on without an `&`")
   }
 
-  if name == "end" { return true }
   fail Refusal(:bad_syntax, position, "group {name} starts before group {group.text} is closed")
 }
 
@@ -94,22 +93,13 @@ fn finish_closing_line(edit scanner: Scanner) fails Refusal {
   claim scanner.rest.size <= old scanner.rest.size
 
   line = scanner.position.line
+  _ = skip_end_marks(edit scanner)
   scanner.skip_whitespace()
-  while scanner.position.line == line and is_at_end_mark(scanner) {
-    scanner.advance("&end".size)
-    scanner.skip_whitespace()
-  }
-
   if scanner.position.line == line
-      and scanner.rest.first() is some(next)
-      and next is not '&' | '$' {
+      and not scanner.rest.is_empty()
+      and not is_at_group_mark(scanner) {
     fail scanner.expected("nothing more on the line that ends a group")
   }
-}
-
-fn is_at_end_mark(scanner: Scanner) -> Bool {
-  var ahead = copy scanner
-  accept_group_mark(edit ahead) and ahead.name() == "end"
 }
 
 // Moves past a whole line that's outside any group.
@@ -126,7 +116,7 @@ fn skip_line(edit scanner: Scanner) fails Refusal {
   }
 
   var after_values = copy line
-  if skip_values(edit after_values) and is_list_ending(after_values.rest) {
+  if skip_values(edit after_values) and is_list_ending(after_values) {
     // They may be the rest of a list whose group was ended too early.
     fail Refusal(:bad_syntax, scanner.position, "these values are outside any group")
   }
@@ -143,7 +133,7 @@ fn has_hidden_group(line: Scanner) -> Bool {
     ahead.skip_whitespace()
   }
 
-  accept_group_mark(edit ahead) and ahead.name() is some(name) and name != "end"
+  not accept_end_mark(edit ahead) and accept_group_mark(edit ahead) and ahead.name() is not none
 }
 
 // Joining two files or pasting from a document may leave one of these at the start of a line.
@@ -151,12 +141,11 @@ fn accept_debris(edit scanner: Scanner) -> Bool {
   scanner.accept('/') or scanner.accept_all(byte_order_mark) or scanner.accept_all(no_break_space)
 }
 
-// Whether the rest of a line has nothing but perhaps a group's end, and then perhaps a comment.
-fn is_list_ending(rest: [u8]) -> Bool {
-  match rest.cut('!').0.trim_end_chars(whitespace).utf8_lossy().lower_ascii() {
-    "" | "/" | "$" | "$end" | "&end" => true
-    else => false
-  }
+// Whether the rest of a line has nothing but perhaps a closing mark, and then perhaps a comment.
+fn is_list_ending(line: Scanner) -> Bool {
+  var ahead = copy line
+  if accept_closing_mark(edit ahead) { ahead.skip_blanks() }
+  ahead.rest.first() is none | some('!')
 }
 
 // Moves past the rest of a line that's outside any group. Prose has apostrophes, so quotes only

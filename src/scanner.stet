@@ -85,6 +85,9 @@ pub fn Scanner.accept_all(edit self, bytes: [u8]) -> Bool {
   are_next
 }
 
+// Moves past blanks, and so stays on its line.
+pub fn Scanner.skip_blanks(edit self) { @advance(@rest.skip(0, blanks)) }
+
 // Moves past blanks, line ends and comments.
 pub fn Scanner.skip_whitespace(edit self) {
   claim @rest.size <= old @rest.size
