@@ -3,11 +3,10 @@
 part src/apply, src/copies, src/pieces, src/rules
 part proofs/reading, proofs/overwrites, proofs/counts, proofs/compact, proofs/records
 
-import ./src/cover { are_few, count_below, cover, fill_exactly, is_pattern }
+import ./src/cover { are_few, count_below, cover, fill_exactly }
 import ./src/declarations { Declaration, Variables }
 import ./src/fill {
-  Replaced, Run, SettingId, are_held_in, fill, find_overrun, is_filled, lists, lists_exactly,
-  overruns, sets, slots,
+  Replaced, Run, SettingId, fill, find_overrun, is_filled, lists_exactly, overruns, sets, slots,
 }
 import ./src/history {
   Applied, blames_overrun, blames_value, is_last_value, is_readable, last_to_set, runs_past,

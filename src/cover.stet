@@ -5,7 +5,7 @@ part proofs/cover_indexes, proofs/cover_periods, proofs/cover_planes, proofs/cov
 
 import ./index_set { IndexSet }
 import ./gaps { find_period, gap, has_period }
-import ./section { Steps, all_fit, fills, slice_has, slot_count, slot_indexes, step_is_inside }
+import ./section { Steps, all_fit, fills, slice_has, slot_count, slot_indexes }
 import ./shape {
   Bounds, array_order, count_elements, element_at, element_count, is_countable, is_element,
   offset_names_its_element,
@@ -21,7 +21,7 @@ pub spec fn fill_exactly(slices: [List<Steps>], shape: [Bounds], offsets: [Size]
 }
 
 // Whether some of the offsets below `size` repeat with this period throughout, at least twice.
-pub spec fn is_pattern(offsets: [Size], period: Int, size: Int) -> Bool {
+spec fn is_pattern(offsets: [Size], period: Int, size: Int) -> Bool {
   2 <= 2 * period <= size and every offset in offsets {
     offset < size
       and (offset < period or is_in(offsets, offset - period))

@@ -68,21 +68,13 @@ pub spec fn is_filled(
     }
 }
 
-spec fn reports_losses(replaced: [Replaced], before: [SettingId?], after: [SettingId?]) -> Bool {
-  every offset, held in before {
-    if held is some(setting) and after.get(offset) != some(held) {
-      any lost in replaced { lost.offset == offset and lost.setting == setting }
-    }
-  }
-}
-
 // Whether one of the slots gives this element a value.
 pub spec fn sets(section: Section, settings: [SettingId?], offset: Int) -> Bool {
   any slot, setting in settings { setting is not none and section.element(slot) == offset }
 }
 
 // Each item is about a different element, and has the setting which that held.
-pub spec fn are_held_in(replaced: [Replaced], before: [SettingId?]) -> Bool {
+spec fn are_held_in(replaced: [Replaced], before: [SettingId?]) -> Bool {
   every at, lost in replaced {
     lost.offset < before.size
       and before[lost.offset] == lost.setting
@@ -90,7 +82,7 @@ pub spec fn are_held_in(replaced: [Replaced], before: [SettingId?]) -> Bool {
   }
 }
 
-pub spec fn lists(replaced: [Replaced], offset: Int) -> Bool {
+spec fn lists(replaced: [Replaced], offset: Int) -> Bool {
   any lost in replaced { lost.offset == offset }
 }
 
@@ -122,7 +114,6 @@ pub fn fill(edit cells: [SettingId?], section: Section, runs: [Run]) -> List<Rep
   }
 
   // No element loses a setting without that being reported.
-  claim if succeeds { reports_losses(result, old cells, cells) }
   claim if succeeds { lists_exactly(result, old cells, section, slots(runs)) }
 
   claim fails == overruns(runs, section.size)
@@ -173,8 +164,6 @@ fn set_slots(
   proved require cells.size == element_count(section.shape)
 
   claim never panics except ["deep recursion"]
-  claim reports_losses(replaced, old cells, cells)
-  claim every lost in old replaced { replaced.has(lost) }
   claim (old replaced).is_prefix_of(replaced)
   claim are_held_in(replaced[old replaced.size..], old cells)
   claim every offset, held in old cells {

@@ -101,9 +101,6 @@ pub fn Subscript.steps(self, bounds: Bounds) -> Steps fails BadSubscript {
   claim if succeeds { result.fit(bounds) and @selects(bounds, result) }
   claim succeeds == (@fault(bounds) is none)
   claim if fails reason { @fault(bounds) == reason }
-  claim if self is :index(index) {
-    succeeds == bounds.has(index) and if succeeds { result.first == index and result.count == 1 }
-  }
 
   match self {
     :index(index) => Triplet { from: index, to: index }.steps(bounds)
@@ -233,7 +230,7 @@ pub proof fn slots_are_apart(section: Section, a: Int, b: Int) {
   if section.layout is :slice(axes) { slice_slots_are_apart(section.shape, axes, a, b) }
 }
 
-pub proof fn step_is_inside(bounds: Bounds, steps: Steps, step: Int) {
+proof fn step_is_inside(bounds: Bounds, steps: Steps, step: Int) {
   require steps.fit(bounds), 0 <= step < steps.count
 
   claim bounds.lower <= steps.index(step) <= bounds.upper
