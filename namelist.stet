@@ -144,7 +144,7 @@ export fn parse_repeating(
   // The history that a Reading's claims are about is every statement that the parser found.
   claim if succeeds {
     result.variables.declarations == declarations
-      and result.history.map(applied => applied.statement) == statements_parsed()
+      and result.statements() == statements_parsed()
       and last next_group returned none
   }
 
@@ -187,7 +187,7 @@ export fn parse_repeating(
     invariant not is_copy_refused()
 
     // No statement is left waiting from one copy to the next.
-    invariant reading.history.map(applied => applied.statement) == statements_parsed()
+    invariant reading.statements() == statements_parsed()
 
     reading.variables.check_group(group)
     if repetitions.get(group.text) is some(repetition) {

@@ -13,8 +13,7 @@ fn Reading.read_merging_copy(edit self, edit scanner: Scanner, group: Name) fail
   claim identical(@variables, old @variables)
   claim if succeeds {
     scanner.rest.size <= old scanner.rest.size
-      and @history.map(applied => applied.statement)
-        == (old @history).map(applied => applied.statement) + statements_parsed()
+      and @statements() == (old self).statements() + statements_parsed()
   }
 
   claim fails == is_copy_refused()
@@ -30,8 +29,7 @@ fn Reading.read_merging_copy(edit self, edit scanner: Scanner, group: Name) fail
   if @records.count(group.text) == 0 { _ = @start_record(group, []) }
   while next_statement(edit scanner, group) is some(statement) {
     decreases scanner.rest.size
-    invariant @history.map(applied => applied.statement)
-      == (old @history).map(applied => applied.statement) + statements_parsed()
+    invariant @statements() == (old self).statements() + statements_parsed()
 
     @apply(@variables.find(group, statement.name), 0, statement)
   }
@@ -52,8 +50,7 @@ fn Reading.read_repeating_copy(
   claim identical(@variables, old @variables)
   claim if succeeds {
     scanner.rest.size <= old scanner.rest.size
-      and @history.map(applied => applied.statement)
-        == (old @history).map(applied => applied.statement) + statements_parsed()
+      and @statements() == (old self).statements() + statements_parsed()
   }
 
   claim fails == is_copy_refused()
@@ -99,9 +96,7 @@ fn Reading.read_repeating_copy(
   key = key_of(group, pending, repetition.keys)
   record = @choose_record(group, key, repetition.limit)
   for at, each in pending {
-    invariant @history.map(applied => applied.statement)
-      == (old @history).map(applied => applied.statement)
-        + pending[..at].map(done => done.statement)
+    invariant @statements() == (old self).statements() + pending[..at].map(done => done.statement)
 
     @apply(each.variable, record, each.statement)
   }

@@ -2,6 +2,9 @@
 
 part of namelist
 
+// The statements that have been applied, in order.
+spec fn Reading.statements(self) -> [Statement] { @history.map(applied => applied.statement) }
+
 spec fn statements_parsed() -> [Statement] {
   next_statement.calls.flat_map(call => if call.result is some(some(statement)) {
     [statement]
