@@ -1,6 +1,6 @@
 // Reads Fortran namelist text, and says which assignment set each array element.
 
-part src/apply, src/copies, src/pieces, src/rules
+part src/apply, src/copies, src/pieces, src/prepare, src/rules
 part proofs/reading, proofs/overwrites, proofs/counts, proofs/compact, proofs/records
 
 import ./src/cover { are_few, count_below, cover, fill_exactly }
@@ -148,11 +148,16 @@ export fn parse_repeating(
       and last next_group returned none
   }
 
-  // Each goes to the variable that it names, in the group that it's in.
-  claim before Reading.apply(_, variable, _, statement) {
+  // Each is checked against the variable that it names, in the group that it's in, and goes to
+  // that.
+  claim before Reading.prepare(_, variable, statement) {
     last next_group returned some(group)
-      and variable < declarations.size
-      and declarations[variable].is_named(group.text, statement.name.text)
+      and names_variable(group, statement, declarations, variable)
+  }
+
+  claim before Reading.apply(_, _, prepared) {
+    last next_group returned some(group)
+      and names_variable(group, prepared.statement, declarations, prepared.variable)
   }
 
   // A copy merges unless its group is listed, and then it has the listed limit and key variables.
@@ -165,8 +170,7 @@ export fn parse_repeating(
   }
 
   // A statement's refusal reaches the caller, and a text is refused only if one of its steps is.
-  claim every Reading.apply failed refusal { fails given and given == refusal }
-  claim every check_statement failed refusal { fails given and given == refusal }
+  claim every Reading.prepare failed refusal { fails given and given == refusal }
   claim fails
     == (Variables.new failed _
       or check_repeating failed _

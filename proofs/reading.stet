@@ -70,6 +70,17 @@ proof fn runs_overrun_as_items_do(
   }
 }
 
+proof fn last_setting_has_last_value(
+  prepared: Prepared,
+  declarations: [Declaration],
+  settings: [Setting],
+  assignment: Int,
+) {
+  require prepared.is_ready(declarations, settings, assignment)
+
+  claim prepared.ends_with_last_value(declarations[prepared.variable], settings)
+}
+
 proof fn new_settings_change_nothing(
   cells: [SettingId?],
   settings: [Setting],
@@ -83,7 +94,7 @@ proof fn new_settings_change_nothing(
     are_final(cells, more, history, declaration, variable, record)
 
   require are_final(cells, settings, history, declaration, variable, record)
-  require settings.size <= more.size and identical(more[..settings.size], settings)
+  require are_extended(settings, more)
 
   claim are_final(cells, more, history, declaration, variable, record)
 }

@@ -2,9 +2,6 @@
 
 part of namelist
 
-// A statement that has been checked, and is waiting for its copy's record to be chosen.
-data Pending { variable: Size, statement: Statement, last_value: Value? }
-
 // All the copies of a group that isn't listed go to one record.
 fn Reading.read_merging_copy(edit self, edit scanner: Scanner, group: Name) fails Refusal {
   proved require @variables.has_group(group.text)
@@ -17,13 +14,12 @@ fn Reading.read_merging_copy(edit self, edit scanner: Scanner, group: Name) fail
   }
 
   claim fails == is_copy_refused()
-  claim every Reading.apply failed refusal { fails given and given == refusal }
-  claim before Reading.apply(_, variable, _, statement) {
-    (old @variables).declarations.get(variable) is some(declaration)
-      and declaration.is_named(group.text, statement.name.text)
+  claim every Reading.prepare failed refusal { fails given and given == refusal }
+  claim before Reading.apply(_, _, prepared) {
+    names_variable(group, prepared.statement, (old @variables).declarations, prepared.variable)
   }
 
-  claim before Reading.apply(_, _, record) { record == 0 }
+  claim before Reading.apply(_, record) { record == 0 }
   claim (Reading.start_record called) == ((old @records).count(group.text) == 0)
 
   if @records.count(group.text) == 0 { _ = @start_record(group, []) }
@@ -31,7 +27,9 @@ fn Reading.read_merging_copy(edit self, edit scanner: Scanner, group: Name) fail
     decreases scanner.rest.size
     invariant @statements() == (old self).statements() + statements_parsed()
 
-    @apply(@variables.find(group, statement.name), 0, statement)
+    variable = @variables.find(group, statement.name)
+    prepared = @prepare(variable, statement, assignment: @assignments.size)
+    @apply(0, prepared)
   }
 }
 
@@ -54,20 +52,19 @@ fn Reading.read_repeating_copy(
   }
 
   claim fails == is_copy_refused()
-  claim every Reading.apply failed refusal { fails given and given == refusal }
-  claim before Reading.apply(_, variable, _, statement) {
-    (old @variables).declarations.get(variable) is some(declaration)
-      and declaration.is_named(group.text, statement.name.text)
+  claim every Reading.prepare failed refusal { fails given and given == refusal }
+  claim before Reading.apply(_, _, prepared) {
+    names_variable(group, prepared.statement, (old @variables).declarations, prepared.variable)
   }
 
-  claim every check_statement failed refusal { fails given and given == refusal }
-
   // The key comes from the whole copy, and all its statements go to the record chosen by that key.
-  claim before key_of(_, checked, keys) {
+  claim before key_of(_, checked, keys, settings) {
     last next_statement returned none
       and checked.map(each => each.statement) == statements_parsed()
       and keys == repetition.keys
-      and every each in checked { each.is_checked(group.text, (old @variables).declarations) }
+      and every each in checked {
+        each.is_checked(group, (old @variables).declarations, settings)
+      }
   }
 
   claim before Reading.choose_record(_, its_group, its_key, limit) {
@@ -78,48 +75,62 @@ fn Reading.read_repeating_copy(
       and limit == repetition.limit
   }
 
-  claim before Reading.apply(_, _, its_record) {
+  claim before Reading.apply(_, its_record) {
     last Reading.choose_record returned chosen and its_record == chosen
   }
 
-  var pending = List<Pending>()
+  var pending = List<Prepared>()
   while next_statement(edit scanner, group) is some(statement) {
     decreases scanner.rest.size
     invariant pending.map(each => each.statement) == statements_parsed()
-    invariant every each in pending { each.is_checked(group.text, @variables.declarations) }
+    invariant every at, each in pending {
+      names_variable(group, each.statement, @variables.declarations, each.variable)
+        and each.is_ready(@variables.declarations, @settings, @assignments.size + at)
+    }
 
     variable = @variables.find(group, statement.name)
-    last_value = check_statement(@variables.declarations[variable], statement)
-    pending.push(Pending { variable, statement, last_value })
+    pending.push(@prepare(variable, statement, assignment: @assignments.size + pending.size))
   }
 
-  key = key_of(group, pending, repetition.keys)
+  prove every at, each in pending {
+    each.is_checked(group, @variables.declarations, @settings)
+  } by {
+    last_setting_has_last_value(each, @variables.declarations, @settings, @assignments.size + at)
+  }
+
+  key = key_of(group, pending, repetition.keys, @settings)
   record = @choose_record(group, key, repetition.limit)
   for at, each in pending {
     invariant @statements() == (old self).statements() + pending[..at].map(done => done.statement)
 
-    @apply(each.variable, record, each.statement)
+    @apply(record, each)
   }
 }
 
 // The last value that a copy gives each key variable.
-fn key_of(group: Name, pending: [Pending], keys: [KeyVariable]) -> List<KeyValue> fails Refusal {
+fn key_of(
+  group: Name,
+  pending: [Prepared],
+  keys: [KeyVariable],
+  settings: [Setting],
+) -> List<KeyValue> fails Refusal {
   claim succeeds == every key in keys { gives_a_value(pending, key.variable) }
   claim if fails refusal { refusal.is_for(:unset_key, group.position) }
   claim if succeeds {
     result.size == keys.size
-      and every at, key in keys { is_last_given(result[at], pending, key.variable) }
+      and every at, key in keys { is_last_given(result[at], pending, key.variable, settings) }
   }
 
   var values = List<KeyValue>()
   for key in keys {
-    last = pending.last_where(each => each.variable == key.variable and each.last_value is not none)
-    value = last?.last_value else {
+    last =
+      pending.last_where(each => each.variable == key.variable and each.last_setting() is not none)
+    id = last?.last_setting() else {
       message = "this copy of group {group.text} leaves its key variable {key.name} unset"
       fail Refusal(:unset_key, group.position, message)
     }
 
-    values.push(KeyValue(value))
+    values.push(KeyValue(settings[id].value))
   }
 
   values

@@ -14,9 +14,6 @@ pub fn Run.value_count(self) -> Int {
   if @setting is none { 0 } else { @count }
 }
 
-// The index of the first run that has a value past the end of its section.
-pub data Overrun { run: Size }
-
 // An element that already held a setting, and has lost it.
 pub data Replaced { offset: Size, setting: SettingId }
 
@@ -30,7 +27,8 @@ pub spec fn overruns(runs: [Run], room: Int) -> Bool {
   any slot, setting in slots(runs) { slot >= room and setting is not none }
 }
 
-// Empty slots may go past the end, since they set nothing.
+// Returns the index of the first run that has a value past the end. Empty slots may go past it,
+// since they set nothing.
 pub fn find_overrun(runs: [Run], room: Size) -> Size? {
   claim (result is not none) == overruns(runs, room)
   claim if result is some(at) {
@@ -99,12 +97,11 @@ pub spec fn lists_exactly(
 }
 
 // Puts the runs into a section of an array, and returns the elements that were already set.
-pub fn fill(edit cells: [SettingId?], section: Section, runs: [Run]) -> List<Replaced>
-    fails Overrun {
-  proved require cells.size == element_count(section.shape)
+pub fn fill(edit cells: [SettingId?], section: Section, runs: [Run]) -> List<Replaced> {
+  proved require cells.size == element_count(section.shape), not overruns(runs, section.size)
 
   claim never panics except ["deep recursion"]
-  claim if succeeds { is_filled(old cells, cells, section, slots(runs)) }
+  claim is_filled(old cells, cells, section, slots(runs))
 
   // An empty slot, or one that the values don't reach, keeps what it had.
   claim every slot in 0..section.size {
@@ -114,17 +111,7 @@ pub fn fill(edit cells: [SettingId?], section: Section, runs: [Run]) -> List<Rep
   }
 
   // No element loses a setting without that being reported.
-  claim if succeeds { lists_exactly(result, old cells, section, slots(runs)) }
-
-  claim fails == overruns(runs, section.size)
-  claim if fails { cells == old cells }
-  claim if fails Overrun { run } {
-    run < runs.size
-      and overruns(runs[..run + 1], section.size)
-      and not overruns(runs[..run], section.size)
-  }
-
-  if find_overrun(runs, section.size) is some(run) { fail Overrun { run } }
+  claim lists_exactly(result, old cells, section, slots(runs))
 
   prove every a in 0..section.size {
     every b in 0..a { section.element(a) != section.element(b) }

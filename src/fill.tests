@@ -20,15 +20,16 @@ test "a backward stride fills from the far end" {
   expect cells == [2, none, 2, none, 1]
 }
 
-test "the first run past the end is refused, and nothing changes" {
-  var cells: List<SettingId?> = [0, 0, 0, 0, 0]
-  section = Section.onward(five, 2)
-  expect fill(edit cells, section, [values(2, 1), values(2, 2), values(1, 3)]) fails Overrun {
-    run: 1,
-  }
-
+test "the first run that has a value past the end is found" {
   endless = empty(Int.max_value())
-  expect fill(edit cells, section, [endless, endless, values(1, 1)]) fails Overrun { run: 2 }
-  expect fill(edit cells, section, [endless, endless]).is_empty()
+  expect find_overrun([values(2, 1), values(2, 2), values(1, 3)], 3) == 1
+  expect find_overrun([endless, endless, values(1, 1)], 3) == 2
+  expect find_overrun([endless, endless], 3) is none
+}
+
+test "empty slots past the end change nothing" {
+  var cells: List<SettingId?> = [0, 0, 0, 0, 0]
+  endless = empty(Int.max_value())
+  expect fill(edit cells, Section.onward(five, 2), [endless, endless]).is_empty()
   expect cells == [0, 0, 0, 0, 0]
 }

@@ -17,10 +17,9 @@ spec fn statements_parsed() -> [Statement] {
 spec fn is_copy_refused() -> Bool {
   next_statement failed _
     or Variables.find failed _
-    or check_statement failed _
+    or Reading.prepare failed _
     or key_of failed _
     or Reading.choose_record failed _
-    or Reading.apply failed _
 }
 
 // The setting is this item of this assignment, read as the variable's type.
@@ -30,6 +29,7 @@ spec fn Setting.is_from(self, item: Item, assignment: Int, declaration: Declarat
     and item.literal is some(literal)
     and declaration.element_type.read(literal) returns value
     and identical(@value, value)
+    and declaration.element_type.holds(@value)
 }
 
 // An element holds the value in its slot of the last statement to set it, or else nothing.
@@ -148,23 +148,76 @@ spec fn are_unset(cells: [SettingId?], declaration: Declaration) -> Bool {
   cells.size == element_count(declaration.shape) and every held in cells { held is none }
 }
 
-// It has the variable that its statement names, and the last value that that gives.
-spec fn Pending.is_checked(self, group: Text, declarations: [Declaration]) -> Bool {
+// Settings have only been added at the end.
+spec fn are_extended(before: [Setting], after: [Setting]) -> Bool {
+  before.size <= after.size and identical(after[..before.size], before)
+}
+
+spec fn names_variable(
+  group: Name,
+  statement: Statement,
+  declarations: [Declaration],
+  variable: Int,
+) -> Bool {
+  declarations.get(variable) is some(declaration)
+    and declaration.is_named(group.text, statement.name.text)
+}
+
+// It has the elements that its statement selects, and room in them for that statement's values,
+// which are among the settings.
+spec fn Prepared.is_ready(
+  self,
+  declarations: [Declaration],
+  settings: [Setting],
+  assignment: Int,
+) -> Bool {
   declarations.get(@variable) is some(declaration)
-    and declaration.is_named(group, @statement.name.text)
-    and is_last_value(@last_value, declaration, @statement.items)
-    and if @last_value is some(value) { declaration.element_type.holds(value) }
+    and @position == @statement.name.position
+    and declaration.allows(@statement.subscripts)
+    and declaration.selects(@statement.subscripts, @section)
+    and are_runs_of(@runs, @statement.items, settings, assignment, declaration)
+    and not overruns(@runs, @section.size)
 }
 
-spec fn gives_a_value(pending: [Pending], variable: Int) -> Bool {
-  any each in pending { each.variable == variable and each.last_value is not none }
+spec fn Prepared.applied_to(self, record: Size) -> Applied {
+  Applied { variable: @variable, record, statement: @statement, section: @section }
 }
 
-spec fn is_last_given(value: KeyValue, pending: [Pending], variable: Int) -> Bool {
+// It has the variable that its statement names, and the last value that that gives.
+spec fn Prepared.is_checked(
+  self,
+  group: Name,
+  declarations: [Declaration],
+  settings: [Setting],
+) -> Bool {
+  names_variable(group, @statement, declarations, @variable)
+    and @ends_with_last_value(declarations[@variable], settings)
+}
+
+spec fn Prepared.ends_with_last_value(self, declaration: Declaration, settings: [Setting]) -> Bool {
+  id = @last_setting() else return is_last_value(none, declaration, @statement.items)
+  settings.get(id) is some(setting)
+    and is_last_value(setting.value, declaration, @statement.items)
+    and declaration.element_type.holds(setting.value)
+}
+
+spec fn gives_a_value(pending: [Prepared], variable: Int) -> Bool {
+  any each in pending {
+    each.variable == variable and each.last_setting() is not none
+  }
+}
+
+spec fn is_last_given(
+  value: KeyValue,
+  pending: [Prepared],
+  variable: Int,
+  settings: [Setting],
+) -> Bool {
   any at, each in pending {
     each.variable == variable
-      and each.last_value is some(given)
-      and value.stands_for(given)
+      and each.last_setting() is some(id)
+      and settings.get(id) is some(given)
+      and value.stands_for(given.value)
       and not gives_a_value(pending[at + 1..], variable)
   }
 }
