@@ -1,7 +1,7 @@
 // Reads Fortran namelist text, and says which assignment set each array element.
 
 part src/apply, src/copies, src/pieces, src/prepare, src/rules
-part proofs/reading, proofs/overwrites, proofs/counts, proofs/compact, proofs/records
+part proofs/apply, proofs/reading, proofs/overwrites, proofs/counts, proofs/compact, proofs/records
 
 import ./src/cover { are_few, count_below, cover, fill_exactly }
 import ./src/declarations { Declaration, Variables }

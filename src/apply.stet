@@ -3,9 +3,7 @@
 part of namelist
 
 fn Reading.apply(edit self, record: Size, prepared: Prepared) {
-  proved require prepared.is_ready(@variables.declarations, @settings, @assignments.size)
-  proved require record
-    < @records.count(@variables.declarations[prepared.variable].group.lower_ascii())
+  proved require @can_apply(prepared, record)
 
   claim never panics except ["deep recursion"]
   claim identical(@variables, old @variables) and identical(@records, old @records)
@@ -13,67 +11,20 @@ fn Reading.apply(edit self, record: Size, prepared: Prepared) {
   claim identical(@history, old @history + [prepared.applied_to(record)])
 
   Prepared { variable, position, section, runs, .. } = prepared
-  assignment = @assignments.size
   replaced = fill(edit @cells[variable][record], section, runs)
 
-  spec declaration = @variables.declarations[variable]
-  spec statement = prepared.statement
-  spec before = old @history
-  spec applied = prepared.applied_to(record)
-  spec was = (old @cells)[variable][record]
-  proof runs_fill_as_items_do(runs, statement.items, @settings, assignment, declaration)
-  proof replaced_are_taken(replaced, was, slots(runs), @settings, before, applied, declaration)
-  proof runs_count_elements(runs, @settings, applied, assignment, declaration)
-
-  overwrites = tally(replaced, @settings, assignment)
-  proof tally_has_what_is_taken(overwrites, replaced, @settings, before, applied)
-  proof what_is_taken_was_kept(@assignments, before, applied, @variables.declarations)
+  overwrites = tally(replaced, @settings, later: @assignments.size)
+  proof overwrites_stay_right(old self, prepared, record, replaced, overwrites)
   deduct(edit @assignments, overwrites)
   @overwrites.extend(overwrites)
 
+  proof values_count_what_is_set(old self, prepared, record)
   set_count = runs.sum(run => run.value_count())
   @assignments.push(Assignment { variable, position, set_count, kept_count: set_count, record })
 
-  @history = proof_only(before + [applied])
-
-  // The rest shows that the Reading's claims hold for this longer history.
-  proof filling_applies(
-    was,
-    @cells[variable][record],
-    slots(runs),
-    @settings,
-    before,
-    applied,
-    declaration,
-  )
-  prove every other, by_record in @cells {
-    every number, cells in by_record {
-      if other != variable or number != record {
-        are_final(cells, @settings, @history, @variables.declarations[other], other, number)
-      }
-    }
-  } by {
-    other_cells_stay(
-      cells,
-      @settings,
-      before,
-      applied,
-      @variables.declarations[other],
-      other,
-      number,
-    )
-  }
-
-  proof tally_reports_all(old @overwrites, overwrites, replaced, @settings, before, applied)
-  proof deducting_keeps_counts(
-    old @assignments,
-    @assignments[..assignment],
-    @assignments[assignment],
-    overwrites,
-    before,
-    applied,
-    @variables.declarations,
-  )
+  @history = proof_only(@history + [prepared.applied_to(record)])
+  proof cells_stay_final(old self, prepared, record, @cells)
+  proof counts_stay_right(old self, prepared, record, overwrites, @assignments)
 }
 
 // Adds up the replaced elements by the assignment that lost them.

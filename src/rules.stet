@@ -176,7 +176,14 @@ spec fn Prepared.is_ready(
     and declaration.allows(@statement.subscripts)
     and declaration.selects(@statement.subscripts, @section)
     and are_runs_of(@runs, @statement.items, settings, assignment, declaration)
+    and not runs_past(@statement.items, @section.size)
     and not overruns(@runs, @section.size)
+}
+
+// The statement was prepared to be the next assignment, and its group has this record.
+spec fn Reading.can_apply(self, prepared: Prepared, record: Size) -> Bool {
+  prepared.is_ready(@variables.declarations, @settings, @assignments.size)
+    and record < @records.count(@variables.declarations[prepared.variable].group.lower_ascii())
 }
 
 spec fn Prepared.applied_to(self, record: Size) -> Applied {
