@@ -1,10 +1,10 @@
 // Splits a set of an array's elements into a few slices. It's a heuristic that takes about linear
 // time, so there may be a way to use fewer.
 
-part proofs/cover_indexes, proofs/cover_periods, proofs/cover_planes, proofs/cover_slots
+part proofs/cover_cycles, proofs/cover_indexes, proofs/cover_planes, proofs/cover_slots
 
 import ./index_set { IndexSet }
-import ./gaps { find_period, gap, has_period }
+import ./gaps { find_cycle, gap, has_cycle }
 import ./section { Steps, all_fit, fills, slice_has, slot_count, slot_indexes }
 import ./shape {
   Bounds, array_order, count_elements, element_at, element_count, is_countable, is_element,
@@ -107,17 +107,20 @@ fn cover_row(bounds: Bounds, offsets: [Size]) -> List<List<Steps>> {
   claim are_few(result.size, offsets, bounds.extent())
 
   indexes = offsets.map(offset => bounds.lower + offset % bounds.extent())
-  pieces = cover_indexes(indexes)
+  progressions = cover_indexes(indexes)
+
+  // A period counts elements, but a cycle counts gaps. If the offsets have a period, then their
+  // indexes have a cycle, with a gap for each offset in that period.
   prove every period in 1..bounds.extent() {
     if is_pattern(offsets, period, bounds.extent()) {
-      pieces.size <= 2 * count_below(offsets, period)
+      progressions.size <= 2 * count_below(offsets, period)
     }
   } by {
-    pattern_has_period(offsets, indexes, bounds, period)
+    pattern_has_cycle(offsets, indexes, bounds, period)
   }
 
-  slices = pieces.map(steps => List.filled(1, steps))
-  proof one_dimension_is_covered([bounds], offsets, indexes, pieces, slices)
+  slices = progressions.map(steps => List.filled(1, steps))
+  proof one_dimension_is_covered([bounds], offsets, indexes, progressions, slices)
   slices
 }
 
@@ -148,12 +151,12 @@ fn stack(planes_with: Stacks) -> List<List<Steps>> {
 
   var slices = List<List<Steps>>()
   for slice, indexes in planes_with {
-    pieces = cover_indexes(indexes)
-    stacked = pieces.map(steps => slice + [steps])
+    progressions = cover_indexes(indexes)
+    stacked = progressions.map(steps => slice + [steps])
     proof one_more_stack(
       slices,
       planes_with.entry_list()[..planes_with.size - _rest.size() + 1],
-      pieces,
+      progressions,
       stacked,
     )
     slices.append(stacked)
@@ -162,42 +165,44 @@ fn stack(planes_with: Stacks) -> List<List<Steps>> {
   slices
 }
 
-// Covers rising indexes in one dimension.
+// Splits rising indexes into progressions, each of which is a `Steps` of evenly spaced ones.
 fn cover_indexes(indexes: [Int]) -> List<Steps> {
   proved require are_indexes(indexes)
 
   claim splits(result, indexes)
-  claim every period in 1..indexes.size {
-    if has_period(indexes, period) { result.size <= 2 * period }
+  claim every cycle in 1..indexes.size {
+    if has_cycle(indexes, cycle) { result.size <= 2 * cycle }
   }
 
   claim never panics
 
   // The search can be misled by a stride that lines up by chance, and then it shreds a pattern. But
   // it keeps neighbors together, which often share a repeat count, so it's only overruled if that
-  // saves more than half of its pieces.
-  pieces = cover_blocks(indexes)
-  period = find_period(indexes, most: (pieces.size - 1) / 2) else return pieces
-  cover_periods(indexes, period)
+  // saves more than half of its progressions.
+  progressions = cover_blocks(indexes)
+  cycle = find_cycle(indexes, most: (progressions.size - 1) / 2) else return progressions
+  cover_cycles(indexes, cycle)
 }
 
-// Gives each index of the first period a piece, which goes through all the others.
-fn cover_periods(indexes: [Int], period: Size) -> List<Steps> {
-  proved require are_indexes(indexes), has_period(indexes, period)
+// Gives each index of the first cycle a progression, which goes through all the others.
+fn cover_cycles(indexes: [Int], cycle: Size) -> List<Steps> {
+  proved require are_indexes(indexes), has_cycle(indexes, cycle)
 
-  claim splits(result, indexes) and result.size == period
+  claim splits(result, indexes) and result.size == cycle
   claim never panics
 
-  stride = indexes[period] - indexes[0]
-  pieces = List.filled_by(period, at => {
-    Steps { first: indexes[at], stride, count: (indexes.size - at).ceil_div(period) }
+  stride = indexes[cycle] - indexes[0]
+  progressions = List.filled_by(cycle, at => {
+    Steps { first: indexes[at], stride, count: (indexes.size - at).ceil_div(cycle) }
   })
 
-  prove every n: Number { times_in(pieces, n.value) == Int(is_in(indexes, n.value)) } by {
-    periods_are_split(pieces, indexes, period, n.value)
+  prove every n: Number {
+    times_in(progressions, n.value) == Int(is_in(indexes, n.value))
+  } by {
+    cycles_are_split(progressions, indexes, cycle, n.value)
   }
 
-  pieces
+  progressions
 }
 
 // A later stride cuts an assignment into many blocks of one length, as in 2, 3, 5, 6, 8, 9, and
@@ -209,67 +214,69 @@ fn cover_blocks(indexes: [Int]) -> List<Steps> {
   claim never panics
 
   starts_by_length = block_starts(indexes)
-  var pieces = List<Steps>()
+  var progressions = List<Steps>()
   spec var done = 0
   for length, starts in starts_by_length {
     invariant every n: Number {
-      times_in(pieces, n.value) == in_all_blocks(starts_by_length.entry_list()[..done], n.value)
+      times_in(progressions, n.value)
+        == in_all_blocks(starts_by_length.entry_list()[..done], n.value)
     }
 
-    add_blocks(edit pieces, starts, length)
+    add_blocks(edit progressions, starts, length)
     spec done += 1
   }
 
-  pieces
+  progressions
 }
 
-fn add_blocks(edit pieces: List<Steps>, starts: [Int], length: Int) {
+fn add_blocks(edit progressions: List<Steps>, starts: [Int], length: Int) {
   proved require are_indexes(starts)
 
   claim never panics
   claim every n: Number {
-    times_in(pieces, n.value) == times_in(old pieces, n.value) + in_blocks(starts, length, n.value)
+    times_in(progressions, n.value)
+      == times_in(old progressions, n.value) + in_blocks(starts, length, n.value)
   }
 
-  sets = evenly_spaced(starts)
-  for at, blocks in sets {
+  spaced = evenly_spaced(starts)
+  for at, blocks in spaced {
     invariant every n: Number {
-      times_in(pieces, n.value)
-        == times_in(old pieces, n.value) + in_spaced_blocks(sets[..at], length, n.value)
+      times_in(progressions, n.value)
+        == times_in(old progressions, n.value) + in_spaced_blocks(spaced[..at], length, n.value)
     }
 
-    add_spaced_blocks(edit pieces, blocks, length)
+    add_spaced_blocks(edit progressions, blocks, length)
   }
 
   prove every n: Number {
-    in_spaced_blocks(sets, length, n.value) == in_blocks(starts, length, n.value)
+    in_spaced_blocks(spaced, length, n.value) == in_blocks(starts, length, n.value)
   } by {
-    spacing_keeps_blocks(sets, starts, length, n.value)
+    spacing_keeps_blocks(spaced, starts, length, n.value)
   }
 }
 
-fn add_spaced_blocks(edit pieces: List<Steps>, blocks: Steps, length: Int) {
+fn add_spaced_blocks(edit progressions: List<Steps>, blocks: Steps, length: Int) {
   proved require blocks.fit(widest)
 
   claim never panics
-  claim adds_grid(old pieces, pieces, blocks, blocks.count, length)
+  claim adds_grid(old progressions, progressions, blocks, blocks.count, length)
 
   if blocks.count > length {
     for shift in 0..length {
-      invariant adds_grid(old pieces, pieces, blocks, blocks.count, shift)
+      invariant adds_grid(old progressions, progressions, blocks, blocks.count, shift)
 
       across = Steps { ..blocks, first: blocks.first + shift }
       prove every block in 0..blocks.count { across.index(block) == blocks.index(block) + shift }
-      pieces.push(across)
+      progressions.push(across)
     }
   } else {
     for block in 0..blocks.count {
       // It's the same grid as above, but it grows by a block at a time.
-      invariant adds_grid(old pieces, pieces, blocks, block, length)
+      invariant adds_grid(old progressions, progressions, blocks, block, length)
 
       along = Steps { first: blocks.at(block), stride: 1, count: length }
-      proof block_adds_to_grid(old pieces, pieces, along, blocks, block)
-      pieces.push(along)
+      proof block_adds_to_grid(old progressions, progressions, along, blocks, block)
+      progressions.push(along)
     }
   }
 }
@@ -301,29 +308,31 @@ fn block_starts(indexes: [Int]) -> Map<Int, List<Int>> {
 // The strides to this many of the next numbers are always tried.
 const near_strides = 16
 
-// A farther stride has to give a set of this size. A smaller one may line up by chance, and taking
-// it would break up the long sets that it crosses.
+// A farther stride has to give a progression of this size. A smaller one may line up by chance, and
+// taking it would break up the long progressions that it crosses.
 const least_far_count = 16
 
-// Trying every stride for every set would take quadratic time. A pattern that repeats needs few
-// sets but far strides, so the search starts wide, and narrows as the sets pile up. This limits the
-// strides that it tries, and also its steps along them, since each may go a long way before it
-// misses.
-fn far_effort(number_count: Size, set_count: Size) -> Int { 4 * number_count / (set_count + 1) }
+// Trying every stride for every progression would take quadratic time. A pattern that repeats needs
+// few progressions but far strides, so the search starts wide, and narrows as the progressions pile
+// up. This limits the strides that it tries, and also its steps along them, since each may go a
+// long way before it misses.
+fn far_effort(number_count: Size, progression_count: Size) -> Int {
+  4 * number_count / (progression_count + 1)
+}
 
-// Splits rising numbers into evenly spaced sets, always taking a long one from the lowest number
+// Splits rising numbers into progressions, always taking a long one from the lowest number
 // left.
 fn evenly_spaced(numbers: [Int]) -> List<Steps> {
   proved require are_indexes(numbers)
 
-  claim splits(result, numbers) and every set in result { set.fit(widest) }
+  claim splits(result, numbers) and every progression in result { progression.fit(widest) }
   claim never panics
 
-  var left = IndexSet.of(numbers), sets = List<Steps>()
+  var left = IndexSet.of(numbers), progressions = List<Steps>()
   for at, first in numbers {
     invariant every done in numbers[..at] { not left.has(done) }
     invariant every n: Number {
-      times_in(sets, n.value) + Int(is_left(left, n.value)) == Int(is_in(numbers, n.value))
+      times_in(progressions, n.value) + Int(is_left(left, n.value)) == Int(is_in(numbers, n.value))
     }
 
     if not left.has(first) { continue }
@@ -331,15 +340,15 @@ fn evenly_spaced(numbers: [Int]) -> List<Steps> {
     later = numbers[at + 1..]
     near = longest_from(first, later.first_items(near_strides), left)
     takes_the_rest = near.count > later.size
-    effort = if takes_the_rest { 0 } else { far_effort(numbers.size, sets.size) }
+    effort = if takes_the_rest { 0 } else { far_effort(numbers.size, progressions.size) }
     far = longest_from(first, later[..min(effort, later.size)], left, most_steps: effort)
     longest = if far.count >= max(near.count, least_far_count) { far } else { near }
     prove longest.index(0) == first
     remove_all(edit left, longest)
-    sets.push(longest)
+    progressions.push(longest)
   }
 
-  sets
+  progressions
 }
 
 // Follows the stride to each of `seconds` in turn, but starts on no more after `most_steps` in all.
@@ -360,7 +369,7 @@ fn longest_from(
   for second in seconds {
     stride = second - first
 
-    // A longer set would need this number, and that one lookup rules out most strides.
+    // A longer progression would need this number, and that one lookup rules out most strides.
     needed = i32.of(i128(first) + i128(longest.count) * i128(stride)) else continue
     if not left.has(Int(needed)) { continue }
 

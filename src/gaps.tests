@@ -1,4 +1,4 @@
-test find_period {
+test find_cycle {
   [2, 3, 5, 6, 8, 9], 2     => 2
   [2, 3, 5, 6, 8, 9], 1     => none
   [2, 3, 5, 6, 8, 9, 12], 2 => none

@@ -1,4 +1,4 @@
-// Why the pieces in one dimension have each index once.
+// Why the progressions in one dimension have each index once.
 
 part of cover
 
@@ -23,10 +23,14 @@ spec fn is_in(numbers: [Int], number: Int) -> Bool {
   any each in numbers { each == number }
 }
 
-spec fn times_in(pieces: [Steps], number: Int) -> Int { pieces.count(piece => piece.has(number)) }
+spec fn times_in(progressions: [Steps], number: Int) -> Int {
+  progressions.count(progression => progression.has(number))
+}
 
-spec fn splits(pieces: [Steps], numbers: [Int]) -> Bool {
-  every n: Number { times_in(pieces, n.value) == Int(is_in(numbers, n.value)) }
+spec fn splits(progressions: [Steps], numbers: [Int]) -> Bool {
+  every n: Number {
+    times_in(progressions, n.value) == Int(is_in(numbers, n.value))
+  }
 }
 
 // How many blocks have a number, if they have this length and these starts.
@@ -37,12 +41,12 @@ spec fn in_blocks(starts: [Int], length: Int, number: Int) -> Int {
   in_blocks(starts, length - 1, number) + Int(is_in(starts, number - (length - 1)))
 }
 
-// The same, if the starts are in evenly spaced sets.
-spec fn in_spaced_blocks(sets: [Steps], length: Int, number: Int) -> Int {
-  sets.sum(starts => in_grid(starts, starts.count, length, number))
+// The same, if the starts are in progressions.
+spec fn in_spaced_blocks(spaced: [Steps], length: Int, number: Int) -> Int {
+  spaced.sum(starts => in_grid(starts, starts.count, length, number))
 }
 
-// The same, for the first `count` blocks of one such set.
+// The same, for the first `count` blocks of one such progression.
 spec fn in_grid(starts: Steps, count: Int, length: Int, number: Int) -> Int {
   claim if count == 0 { result == 0 }
 
@@ -96,29 +100,29 @@ proof fn one_more_block(starts: Steps, block: Int, length: Int, number: Int) {
   if length > 0 { one_more_block(starts, block, length - 1, number) }
 }
 
-proof fn spacing_keeps_blocks(sets: [Steps], starts: [Int], length: Int, number: Int) {
-  require splits(sets, starts)
+proof fn spacing_keeps_blocks(spaced: [Steps], starts: [Int], length: Int, number: Int) {
+  require splits(spaced, starts)
 
-  claim in_spaced_blocks(sets, length, number) == in_blocks(starts, length, number)
+  claim in_spaced_blocks(spaced, length, number) == in_blocks(starts, length, number)
 
   if length <= 0 { return }
   start = Number { value: number - (length - 1) }
-  spacing_keeps_blocks(sets, starts, length - 1, number)
-  prove in_spaced_blocks(sets, length, number)
-    == in_spaced_blocks(sets, length - 1, number) + times_in(sets, start.value)
+  spacing_keeps_blocks(spaced, starts, length - 1, number)
+  prove in_spaced_blocks(spaced, length, number)
+    == in_spaced_blocks(spaced, length - 1, number) + times_in(spaced, start.value)
 }
 
 proof fn block_adds_to_grid(
   before: [Steps],
-  pieces: [Steps],
+  progressions: [Steps],
   along: Steps,
   starts: Steps,
   block: Int,
 ) {
   require block >= 0, along.first == starts.index(block), along.stride == 1
-  require adds_grid(before, pieces, starts, block, along.count)
+  require adds_grid(before, progressions, starts, block, along.count)
 
-  claim adds_grid(before, pieces + [along], starts, block + 1, along.count)
+  claim adds_grid(before, progressions + [along], starts, block + 1, along.count)
 
   prove every n: Number {
     in_grid(starts, block + 1, along.count, n.value)

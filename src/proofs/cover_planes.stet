@@ -219,57 +219,69 @@ proof fn one_dimension_is_covered(
   shape: [Bounds],
   offsets: [Size],
   indexes: [Int],
-  pieces: [Steps],
+  progressions: [Steps],
   slices: [List<Steps>],
 ) {
   require indexes.size == offsets.size,
     every at, offset in offsets { element_at(shape, offset) == [indexes[at]] }
-  require splits(pieces, indexes)
-  require slices.size == pieces.size, every at, piece in pieces { slices[at] == [piece] }
+  require splits(progressions, indexes)
+  require slices.size == progressions.size,
+    every at, progression in progressions { slices[at] == [progression] }
 
   claim is_cover(slices, shape, offsets)
 
   prove every point: Point {
     slices_with(slices, point.indexes) == Int(has_element(shape, offsets, point.indexes))
   } by {
-    stacking_counts([], pieces, slices, point.indexes)
+    stacking_counts([], progressions, slices, point.indexes)
   }
 }
 
-proof fn stacking_counts(slice: [Steps], pieces: [Steps], stacked: [List<Steps>], indexes: [Int]) {
-  require stacked.size == pieces.size, every at, piece in pieces { stacked[at] == slice + [piece] }
+proof fn stacking_counts(
+  slice: [Steps],
+  progressions: [Steps],
+  stacked: [List<Steps>],
+  indexes: [Int],
+) {
+  require stacked.size == progressions.size,
+    every at, progression in progressions { stacked[at] == slice + [progression] }
 
-  claim slices_with(stacked, indexes) == stack_with(slice, pieces, indexes)
+  claim slices_with(stacked, indexes) == stack_with(slice, progressions, indexes)
 
-  if pieces.last() is some(piece) {
-    stacking_counts(slice, pieces[..pieces.size - 1], stacked[..pieces.size - 1], indexes)
+  if progressions.last() is some(progression) {
+    stacking_counts(
+      slice,
+      progressions[..progressions.size - 1],
+      stacked[..progressions.size - 1],
+      indexes,
+    )
   }
 }
 
-spec fn stack_with(slice: [Steps], pieces: [Steps], indexes: [Int]) -> Int {
+spec fn stack_with(slice: [Steps], progressions: [Steps], indexes: [Int]) -> Int {
   index = indexes.last() else return 0
-  if slice_has(slice, indexes[..indexes.size - 1]) { times_in(pieces, index) } else { 0 }
+  if slice_has(slice, indexes[..indexes.size - 1]) { times_in(progressions, index) } else { 0 }
 }
 
 proof fn one_more_stack(
   slices: [List<Steps>],
   entries: [MapEntry<List<Steps>, List<Int>>],
-  pieces: [Steps],
+  progressions: [Steps],
   stacked: [List<Steps>],
 ) {
   require not entries.is_empty()
 
   spec entry = entries[entries.size - 1]
 
-  require are_stacks(slices, entries[..entries.size - 1]), splits(pieces, entry.value)
-  require stacked.size == pieces.size,
-    every at, piece in pieces { stacked[at] == entry.key + [piece] }
+  require are_stacks(slices, entries[..entries.size - 1]), splits(progressions, entry.value)
+  require stacked.size == progressions.size,
+    every at, progression in progressions { stacked[at] == entry.key + [progression] }
 
   claim are_stacks(slices + stacked, entries)
 
   prove every point: Point {
     slices_with(slices + stacked, point.indexes) == stacks_with(entries, point.indexes)
   } by {
-    stacking_counts(entry.key, pieces, stacked, point.indexes)
+    stacking_counts(entry.key, progressions, stacked, point.indexes)
   }
 }
