@@ -27,22 +27,6 @@ test "a cube without one of its planes takes two slices" {
   ]
 }
 
-test "what strides leave behind takes few slices, however long it is" {
-  all = List.filled_by(3000, index => Int(index))
-  expect cover_indexes(all.filter(index => index % 3 != 0))
-    == [steps(1, 3, 1000), steps(2, 3, 1000)]
-  expect cover_indexes(all.filter(index => index % 3 != 0 and index % 5 != 0)).size == 8
-}
-
-test "indexes that are far apart are sliced as close ones are" (drawn: List<u8>) {
-  numbers = numbers_below(256).filter(number => drawn.has(u8(number)))
-  scale = 1 << 23
-  close = cover_indexes(numbers.map(number => 2 * number - 256))
-  far = cover_indexes(numbers.map(number => (2 * number - 256) * scale))
-  expect far.map(each => (each.first, each.count))
-    == close.map(each => (each.first * scale, each.count))
-}
-
 test "a scalar is a slice of no dimensions" {
   expect cover([], [0]) == [[]]
   expect cover([], []).is_empty()

@@ -1,37 +1,6 @@
-// Why the progressions in one dimension have each index once.
+// Why the progressions that go along or across the blocks have each index once.
 
-part of cover
-
-// Any integer, even one that's beyond 64 bits.
-spec data Number { value: Int }
-
-spec fn is_rising(numbers: [Int]) -> Bool {
-  every b in 0..numbers.size {
-    every a in 0..b { numbers[a] < numbers[b] }
-  }
-}
-
-const widest = Bounds { lower: i32.min_value(), upper: i32.max_value() }
-
-spec fn is_index(number: Int) -> Bool { widest.lower <= number <= widest.upper }
-
-spec fn are_indexes(numbers: [Int]) -> Bool {
-  is_rising(numbers) and every number in numbers { is_index(number) }
-}
-
-spec fn is_in(numbers: [Int], number: Int) -> Bool {
-  any each in numbers { each == number }
-}
-
-spec fn times_in(progressions: [Steps], number: Int) -> Int {
-  progressions.count(progression => progression.has(number))
-}
-
-spec fn splits(progressions: [Steps], numbers: [Int]) -> Bool {
-  every n: Number {
-    times_in(progressions, n.value) == Int(is_in(numbers, n.value))
-  }
-}
+part of progressions
 
 // How many blocks have a number, if they have this length and these starts.
 spec fn in_blocks(starts: [Int], length: Int, number: Int) -> Int {
@@ -57,14 +26,6 @@ spec fn in_grid(starts: Steps, count: Int, length: Int, number: Int) -> Int {
 
 spec fn in_all_blocks(entries: [MapEntry<Int, List<Int>>], number: Int) -> Int {
   entries.sum(entry => in_blocks(entry.value, entry.key, number))
-}
-
-spec fn is_left(left: IndexSet, number: Int) -> Bool {
-  Int.min_value() <= number <= Int.max_value() and left.has(number)
-}
-
-spec fn are_left(left: IndexSet, steps: Steps) -> Bool {
-  every step in 0..steps.count { is_left(left, steps.index(step)) }
 }
 
 spec fn adds_grid(before: [Steps], after: [Steps], starts: Steps, count: Int, length: Int) -> Bool {
