@@ -11,21 +11,30 @@
 #include <time.h>
 
 #define COUNT(array) (sizeof(array) / sizeof *(array))
-#define DECLARE(variable, bounds, rank, ...)                          \
-  {.group = {"g", 1, 0}, .name = {variable, sizeof(variable) - 1, 0}, \
-   .shape = {bounds, rank, 0}, .element_type = {__VA_ARGS__}}
-#define ALL(array) ((namelist_DeclarationSlice){array, COUNT(array)})
+#define TEXT(literal) {literal, sizeof(literal) - 1, 0}
+#define DECLARE(its_group, variable, bounds, rank, ...)                          \
+  {.group = TEXT(its_group), .name = TEXT(variable), .shape = {bounds, rank, 0}, \
+   .element_type = {__VA_ARGS__}}
+
+// What a launcher passes in beside its text.
+typedef struct {
+  namelist_DeclarationSlice declared;
+  namelist_RepeatingGroupSlice repeating;
+} Setup;
+
+// All of an array's declarations, with no group listed as repeating.
+#define ALL(array) ((Setup){.declared = {array, COUNT(array)}})
 
 static namelist_Bounds grid[] = {{-1, 2}, {1, 3}};
 
 enum { COUNTS, SINGLE, DOUBLE, WAVE, FLAGS, NAMES };
 static const namelist_Declaration small[] = {
-    [COUNTS] = DECLARE("n", grid, 2, .kind = namelist_Type_integer64),
-    [SINGLE] = DECLARE("x", NULL, 0, .kind = namelist_Type_real32),
-    [DOUBLE] = DECLARE("y", NULL, 0, .kind = namelist_Type_real64),
-    [WAVE] = DECLARE("z", grid, 1, .kind = namelist_Type_complex64),
-    [FLAGS] = DECLARE("t", grid, 1, .kind = namelist_Type_logical),
-    [NAMES] = DECLARE("s", grid, 1, .kind = namelist_Type_character, .character = 8),
+    [COUNTS] = DECLARE("g", "n", grid, 2, .kind = namelist_Type_integer64),
+    [SINGLE] = DECLARE("g", "x", NULL, 0, .kind = namelist_Type_real32),
+    [DOUBLE] = DECLARE("g", "y", NULL, 0, .kind = namelist_Type_real64),
+    [WAVE] = DECLARE("g", "z", grid, 1, .kind = namelist_Type_complex64),
+    [FLAGS] = DECLARE("g", "t", grid, 1, .kind = namelist_Type_logical),
+    [NAMES] = DECLARE("g", "s", grid, 1, .kind = namelist_Type_character, .character = 8),
 };
 
 static const char sample[] = "&g n = 12*1, n(2:-1:-2, 2:) = , 2*-5000000000 ! 20\xb0\n"
@@ -36,8 +45,13 @@ static namelist_Bytes bytes_of(const char *text) {
   return (namelist_Bytes){(const uint8_t *)text, strlen(text)};
 }
 
-static namelist_Reading accepted(namelist_Bytes text, namelist_DeclarationSlice declarations) {
-  namelist_ReadingOrRefusal result = namelist_parse(text, declarations);
+static namelist_ReadingOrRefusal parse(namelist_Bytes text, Setup setup) {
+  if (setup.repeating.size == 0) return namelist_parse(text, setup.declared);
+  return namelist_parse_repeating(text, setup.declared, setup.repeating);
+}
+
+static namelist_Reading accepted(namelist_Bytes text, Setup setup) {
+  namelist_ReadingOrRefusal result = parse(text, setup);
   assert(result.kind == namelist_ReadingOrRefusal_ok);
   return result.ok;
 }
@@ -71,19 +85,37 @@ static void check_width(namelist_U8List text) {
   }
 }
 
-// Checks that the compact text fits in 80 columns and gives the same values, and returns its size.
-static size_t check_compact(const namelist_Reading *reading, namelist_DeclarationSlice declared) {
+static namelist_PositionSlice records_of(const namelist_Reading *reading, namelist_Text group) {
+  return namelist_Reading_records(reading, (namelist_Str){group.data, group.size});
+}
+
+static void check_same_elements(const namelist_Reading *a, const namelist_Reading *b, size_t variable,
+                                size_t record) {
+  namelist_IntOrNoneSlice in_a = namelist_Reading_record_elements(a, variable, record);
+  namelist_IntOrNoneSlice in_b = namelist_Reading_record_elements(b, variable, record);
+  for (size_t at = 0; at < in_a.size; at++) {
+    assert(is_same(held_value(a, in_a.data[at]), held_value(b, in_b.data[at])));
+  }
+}
+
+// Checks that the compact text fits in 80 columns, and gives the same records with the same values.
+// Returns its size.
+static size_t check_compact(const namelist_Reading *reading, Setup setup) {
   namelist_U8List compact = namelist_Reading_compact(reading);
   check_width(compact);
   size_t size = compact.size;
-  namelist_Reading again = accepted((namelist_Bytes){compact.data, size}, declared);
+  namelist_Reading again = accepted((namelist_Bytes){compact.data, size}, setup);
   namelist_drop_U8List(&compact);
 
   assert(namelist_Reading_overwrites(&again).size == 0);
-  for (size_t variable = 0; variable < declared.size; variable++) {
-    size_t count = namelist_Reading_elements(reading, variable).size;
-    for (size_t offset = 0; offset < count; offset++) {
-      assert(is_same(value_at(reading, variable, offset), value_at(&again, variable, offset)));
+  for (size_t variable = 0; variable < setup.declared.size; variable++) {
+    namelist_Text group = setup.declared.data[variable].group;
+    size_t count = records_of(reading, group).size;
+    assert(records_of(&again, group).size == count);
+
+    // Record 0 has elements even if its group never appears.
+    for (size_t record = 0; record == 0 || record < count; record++) {
+      check_same_elements(reading, &again, variable, record);
     }
   }
 
@@ -157,10 +189,10 @@ static bool is_in_text(namelist_Position position, namelist_Bytes text) {
 
 // Checks that a text either reads back from its compact form, or is refused at a place in it.
 // Returns whether it was read.
-static bool check_any_text(namelist_Bytes text, namelist_DeclarationSlice declared) {
-  namelist_ReadingOrRefusal result = namelist_parse(text, declared);
+static bool check_any_text(namelist_Bytes text, Setup setup) {
+  namelist_ReadingOrRefusal result = parse(text, setup);
   if (result.kind == namelist_ReadingOrRefusal_ok) {
-    check_compact(&result.ok, declared);
+    check_compact(&result.ok, setup);
     namelist_drop_Reading(&result.ok);
     return true;
   }
@@ -190,10 +222,10 @@ static void test_damaged_text_is_read_or_refused(void) {
 static namelist_Bounds corner[] = {{INT32_MAX - 2, INT32_MAX}, {INT32_MIN, INT32_MIN + 2}};
 static namelist_Bounds hollow[] = {{INT32_MIN, INT32_MAX}, {INT32_MIN, INT32_MAX}, {INT32_MAX, INT32_MIN}};
 static const namelist_Declaration extreme[] = {
-    DECLARE("n", corner, 2, .kind = namelist_Type_integer32),
-    DECLARE("x", corner + 1, 1, .kind = namelist_Type_real32),
-    DECLARE("t", hollow, 3, .kind = namelist_Type_logical),
-    DECLARE("s", corner, 1, .kind = namelist_Type_character, .character = 0),
+    DECLARE("g", "n", corner, 2, .kind = namelist_Type_integer32),
+    DECLARE("g", "x", corner + 1, 1, .kind = namelist_Type_real32),
+    DECLARE("g", "t", hollow, 3, .kind = namelist_Type_logical),
+    DECLARE("g", "s", corner, 1, .kind = namelist_Type_character, .character = 0),
 };
 
 static const char extreme_sample[] =
@@ -245,8 +277,9 @@ static size_t splice(uint8_t *text, size_t size) {
   return size - (end - start) + count;
 }
 
-static void test_spliced_text_is_read_or_refused(const char *original, namelist_DeclarationSlice declared) {
-  assert(check_any_text(bytes_of(original), declared));
+// Gives many splices of a text to `check`, which returns whether one was read.
+static void check_splices(const char *original, Setup setup, bool check(namelist_Bytes, Setup)) {
+  assert(check(bytes_of(original), setup));
   uint8_t *text = malloc(strlen(original) + MOST_EDITS * LONGEST_RUN);
   assert(text);
 
@@ -255,11 +288,16 @@ static void test_spliced_text_is_read_or_refused(const char *original, namelist_
     size_t size = strlen(original);
     memcpy(text, original, size);
     for (int left = 1 + rand() % MOST_EDITS; left > 0; left--) size = splice(text, size);
-    accepted_count += check_any_text((namelist_Bytes){text, size}, declared);
+    accepted_count += check((namelist_Bytes){text, size}, setup);
   }
 
   assert(accepted_count > 1000);
   free(text);
+}
+
+static void test_spliced_text_is_read_or_refused(void) {
+  check_splices(sample, ALL(small), check_any_text);
+  check_splices(extreme_sample, ALL(extreme), check_any_text);
 }
 
 static void *compact_often(void *reading) {
@@ -276,7 +314,9 @@ static void test_threads_share_a_reading(void) {
 }
 
 static namelist_Bounds globe[] = {{1, 192}, {1, 144}, {1, 70}};
-static const namelist_Declaration large[] = {DECLARE("q", globe, 3, .kind = namelist_Type_real64)};
+static const namelist_Declaration large[] = {
+    DECLARE("g", "q", globe, 3, .kind = namelist_Type_real64),
+};
 enum { GLOBE_SIZE = 192 * 144 * 70 };
 
 static void test_a_large_field_stays_compact(void) {
@@ -303,7 +343,9 @@ static void test_a_large_field_is_read_in_full(void) {
 // Checks that the compact text of q(1:size) is written in time and reads back. Returns its slices.
 static size_t check_written_within(double seconds, int size, const char *text) {
   namelist_Bounds bounds = {1, size};
-  const namelist_Declaration series[] = {DECLARE("q", &bounds, 1, .kind = namelist_Type_integer32)};
+  const namelist_Declaration series[] = {
+      DECLARE("g", "q", &bounds, 1, .kind = namelist_Type_integer32),
+  };
   namelist_Reading reading = accepted(bytes_of(text), ALL(series));
 
   clock_t start = clock();
@@ -362,7 +404,7 @@ static void test_a_huge_string_of_any_bytes_is_wrapped(void) {
 
   end += sprintf(end, "\" /");
   const namelist_Declaration huge[] = {
-      DECLARE("s", NULL, 0, .kind = namelist_Type_character, .character = SIZE),
+      DECLARE("g", "s", NULL, 0, .kind = namelist_Type_character, .character = SIZE),
   };
 
   assert(check_any_text((namelist_Bytes){(const uint8_t *)text, end - text}, ALL(huge)));
@@ -379,8 +421,10 @@ static void check_rank(size_t rank) {
     indexes[at] = 1;
   }
 
-  const namelist_Declaration deep[] = {DECLARE("q", shape, rank, .kind = namelist_Type_integer32)};
-  namelist_ReadingOrRefusal result = namelist_parse(bytes_of("&g q = 7 /"), ALL(deep));
+  const namelist_Declaration deep[] = {
+      DECLARE("g", "q", shape, rank, .kind = namelist_Type_integer32),
+  };
+  namelist_ReadingOrRefusal result = parse(bytes_of("&g q = 7 /"), ALL(deep));
   if (rank <= 15) {
     assert(result.kind == namelist_ReadingOrRefusal_ok && value_at(&result.ok, 0, 0)->integer == 7);
     assert(namelist_Reading_offset(&result.ok, 0, (namelist_IntSlice){indexes, rank}).is_some);
@@ -403,64 +447,29 @@ static void test_no_rank_crashes_the_caller(void) {
 
 static void test_the_caller_survives_a_memory_limit(void) {
   namelist_Heap heap = {.limit = 1 << 20};
-  assert(namelist_TRY(&heap, namelist_parse(bytes_of(""), ALL(large))) == namelist_OUT_OF_MEMORY);
+  assert(namelist_TRY(&heap, parse(bytes_of(""), ALL(large))) == namelist_OUT_OF_MEMORY);
 }
-
-#define TEXT(literal) {literal, sizeof(literal) - 1, 0}
-#define MEMBER(its_group, variable, rank, ...)                                   \
-  {.group = TEXT(its_group), .name = TEXT(variable), .shape = {levels, rank, 0}, \
-   .element_type = {__VA_ARGS__}}
 
 static namelist_Bounds levels[] = {{1, 4}};
 
 enum { DT, ITEM, NAME, GRID, LEV, TOP };
 static const namelist_Declaration requests[] = {
-    [DT] = MEMBER("run", "dt", 0, .kind = namelist_Type_integer32),
-    [ITEM] = MEMBER("req", "item", 0, .kind = namelist_Type_integer32),
-    [NAME] = MEMBER("domain", "name", 0, .kind = namelist_Type_character, .character = 8),
-    [GRID] = MEMBER("domain", "grid", 0, .kind = namelist_Type_integer32),
-    [LEV] = MEMBER("domain", "lev", 1, .kind = namelist_Type_integer32),
-    [TOP] = MEMBER("domain", "top", 0, .kind = namelist_Type_real64),
+    [DT] = DECLARE("run", "dt", NULL, 0, .kind = namelist_Type_integer32),
+    [ITEM] = DECLARE("req", "item", NULL, 0, .kind = namelist_Type_integer32),
+    [NAME] = DECLARE("domain", "name", NULL, 0, .kind = namelist_Type_character, .character = 8),
+    [GRID] = DECLARE("domain", "grid", NULL, 0, .kind = namelist_Type_integer32),
+    [LEV] = DECLARE("domain", "lev", levels, 1, .kind = namelist_Type_integer32),
+    [TOP] = DECLARE("domain", "top", NULL, 0, .kind = namelist_Type_real64),
 };
 
-static namelist_ReadingOrRefusal parse_requests(namelist_Bytes text, int64_t most_domains) {
-  namelist_Text keys[] = {TEXT("name"), TEXT("grid")};
-  const namelist_RepeatingGroup repeating[] = {
-      {.group = TEXT("req"), .limit = 3, .keys = {NULL, 0, 0}},
-      {.group = TEXT("domain"), .limit = most_domains, .keys = {keys, COUNT(keys), 0}},
-  };
+static namelist_Text domain_keys[] = {TEXT("name"), TEXT("grid")};
 
-  return namelist_parse_repeating(text, ALL(requests),
-                                  (namelist_RepeatingGroupSlice){repeating, COUNT(repeating)});
-}
-
-static namelist_PositionSlice records_with(const namelist_Reading *reading, int variable) {
-  namelist_Text group = requests[variable].group;
-  return namelist_Reading_records(reading, (namelist_Str){group.data, group.size});
-}
-
-static void check_records_read_back(const namelist_Reading *reading, int64_t most_domains) {
-  namelist_U8List compact = namelist_Reading_compact(reading);
-  check_width(compact);
-  namelist_ReadingOrRefusal again =
-      parse_requests((namelist_Bytes){compact.data, compact.size}, most_domains);
-  namelist_drop_U8List(&compact);
-
-  assert(again.kind == namelist_ReadingOrRefusal_ok);
-  assert(namelist_Reading_overwrites(&again.ok).size == 0);
-  for (size_t variable = 0; variable < COUNT(requests); variable++) {
-    size_t count = records_with(reading, variable).size;
-    assert(records_with(&again.ok, variable).size == count);
-    for (size_t record = 0; record < count; record++) {
-      namelist_IntOrNoneSlice was = namelist_Reading_record_elements(reading, variable, record);
-      namelist_IntOrNoneSlice now = namelist_Reading_record_elements(&again.ok, variable, record);
-      for (size_t at = 0; at < was.size; at++) {
-        assert(is_same(held_value(reading, was.data[at]), held_value(&again.ok, now.data[at])));
-      }
-    }
-  }
-
-  namelist_drop_Reading(&again.ok);
+// Lists two groups of `requests` as repeating. The setup lasts as long as `list` does.
+static Setup list_requests(namelist_RepeatingGroup list[2], int64_t most_domains) {
+  list[0] = (namelist_RepeatingGroup){.group = TEXT("req"), .limit = 3, .keys = {NULL, 0, 0}};
+  list[1] = (namelist_RepeatingGroup){
+      .group = TEXT("domain"), .limit = most_domains, .keys = {domain_keys, COUNT(domain_keys), 0}};
+  return (Setup){.declared = {requests, COUNT(requests)}, .repeating = {list, 2}};
 }
 
 static void test_many_records_are_amended_quickly(void) {
@@ -472,26 +481,27 @@ static void test_many_records_are_amended_quickly(void) {
     end += sprintf(end, "&domain lev(2)=%d, grid=%d, name='A' /\n", n, n);
   }
 
+  namelist_RepeatingGroup list[2];
+  Setup setup = list_requests(list, LIMIT);
   clock_t start = clock();
-  namelist_ReadingOrRefusal result = parse_requests(bytes_of(text), LIMIT);
+  namelist_Reading reading = accepted(bytes_of(text), setup);
   free(text);
-  assert(result.kind == namelist_ReadingOrRefusal_ok);
-  check_records_read_back(&result.ok, LIMIT);
+  check_compact(&reading, setup);
   assert(clock() - start < 10 * CLOCKS_PER_SEC);
 
-  namelist_PositionSlice records = records_with(&result.ok, LEV);
+  namelist_PositionSlice records = records_of(&reading, requests[LEV].group);
   assert(records.size == RECORDS && records.data[RECORDS - 1].line == RECORDS);
-  assert(namelist_Reading_overwrites(&result.ok).size == 3 * RECORDS);
+  assert(namelist_Reading_overwrites(&reading).size == 3 * RECORDS);
 
-  namelist_IntOrNoneSlice last = namelist_Reading_record_elements(&result.ok, LEV, RECORDS - 1);
+  namelist_IntOrNoneSlice last = namelist_Reading_record_elements(&reading, LEV, RECORDS - 1);
   for (int at = 0; at < 4; at++) {
     assert(last.data[at].is_some);
-    namelist_Setting setting = namelist_Reading_settings(&result.ok).data[last.data[at].value];
+    namelist_Setting setting = namelist_Reading_settings(&reading).data[last.data[at].value];
     assert(setting.value.integer == (at == 1 ? RECORDS : 1));
     assert(setting.position.line == (at == 1 ? 2 * RECORDS : RECORDS));
   }
 
-  namelist_drop_Reading(&result.ok);
+  namelist_drop_Reading(&reading);
 }
 
 static void drop_result(namelist_ReadingOrRefusal *result) {
@@ -507,13 +517,13 @@ static bool is_about_records(namelist_Problem problem) {
 }
 
 // A list only adds its own two kinds of refusal. Returns whether the text was read.
-static bool check_any_records(namelist_Bytes text) {
-  namelist_ReadingOrRefusal listed = parse_requests(text, 2);
-  namelist_ReadingOrRefusal merged = namelist_parse(text, ALL(requests));
+static bool check_any_records(namelist_Bytes text, Setup setup) {
+  namelist_ReadingOrRefusal listed = parse(text, setup);
+  namelist_ReadingOrRefusal merged = namelist_parse(text, setup.declared);
   bool is_read = listed.kind == namelist_ReadingOrRefusal_ok;
   if (is_read) {
     assert(merged.kind == namelist_ReadingOrRefusal_ok);
-    check_records_read_back(&listed.ok, 2);
+    check_compact(&listed.ok, setup);
   } else if (is_about_records(listed.failed.problem)) {
     assert(listed.failed.position.is_some && is_in_text(listed.failed.position.value, text));
   } else {
@@ -531,17 +541,8 @@ static void test_spliced_records_are_read_or_refused(void) {
   static const char original[] = "&req item=1 / &domain name='P', grid=1, lev=850,500,250 /\n"
                                  "&run dt=600 /\n$REQ $end\n&domain name='p' grid=1 top=1d3 /\n"
                                  "&req item=1 /\n&domain lev=,,200, name='P ', grid=+01 /\n";
-  static uint8_t text[sizeof original + MOST_EDITS * LONGEST_RUN];
-
-  int accepted_count = 0;
-  for (int round = 0; round < 200000; round++) {
-    size_t size = strlen(original);
-    memcpy(text, original, size);
-    for (int left = 1 + rand() % MOST_EDITS; left > 0; left--) size = splice(text, size);
-    accepted_count += check_any_records((namelist_Bytes){text, size});
-  }
-
-  assert(accepted_count > 1000);
+  namelist_RepeatingGroup list[2];
+  check_splices(original, list_requests(list, 2), check_any_records);
 }
 
 int main(void) {
@@ -549,8 +550,7 @@ int main(void) {
   test_reals_agree_with_libc();
   test_long_numbers_are_read_exactly();
   test_damaged_text_is_read_or_refused();
-  test_spliced_text_is_read_or_refused(sample, ALL(small));
-  test_spliced_text_is_read_or_refused(extreme_sample, ALL(extreme));
+  test_spliced_text_is_read_or_refused();
   test_threads_share_a_reading();
   test_a_large_field_stays_compact();
   test_a_large_field_is_read_in_full();
