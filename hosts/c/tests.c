@@ -1,4 +1,5 @@
-// Tests what only a C caller shows: values crossing into C, threads, memory limits and real sizes.
+// Tests what only a C caller shows: values crossing into C, threads, damaged texts and real sizes.
+// Memory limits are tested in limits.c.
 
 #include "namelist.h"
 
@@ -445,11 +446,6 @@ static void test_no_rank_crashes_the_caller(void) {
   for (size_t rank = 0; rank <= 20; rank++) check_rank(rank);
 }
 
-static void test_the_caller_survives_a_memory_limit(void) {
-  namelist_Heap heap = {.limit = 1 << 20};
-  assert(namelist_TRY(&heap, parse(bytes_of(""), ALL(large))) == namelist_OUT_OF_MEMORY);
-}
-
 static namelist_Bounds levels[] = {{1, 4}};
 
 enum { DT, ITEM, NAME, GRID, LEV, TOP };
@@ -558,7 +554,6 @@ int main(void) {
   test_any_two_strides_take_time_in_step_with_the_array();
   test_a_huge_string_of_any_bytes_is_wrapped();
   test_no_rank_crashes_the_caller();
-  test_the_caller_survives_a_memory_limit();
   test_many_records_are_amended_quickly();
   test_spliced_records_are_read_or_refused();
 }
