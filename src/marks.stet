@@ -19,8 +19,7 @@ pub fn accept_closing_mark(edit scanner: Scanner) -> Bool {
 
 // Moves past an `&end` or a `$end`, in any case, if one comes next. `&ending` isn't one.
 pub fn accept_end_mark(edit scanner: Scanner) -> Bool {
-  is_next = is_at_group_mark(scanner)
-    and scanner.rest[1..].starts_with_no_case_ascii("end")
+  is_next = scanner.rest is ['&' | '$', 'e' | 'E', 'n' | 'N', 'd' | 'D', ..]
     and scanner.rest.skip(1, name_bytes) == "&end".size
   if is_next { scanner.advance("&end".size) }
   is_next
