@@ -1,10 +1,22 @@
 #!/bin/sh
 set -eu
-# Runs the C program in README.md, exactly as it's written there. It runs in the package's folder.
+# Runs the examples in README.md, as they're written there. It runs in the package's folder.
 
 out=dist/readme
-stet build --lib c namelist.stet -o "$out/c"
-awk '/^```/ { is_c = ($0 == "```c"); next } is_c' README.md > "$out/readme.c"
+mkdir -p "$out"
+block() {
+  awk -v fence='```'"$1" '/^```/ { is_inside = ($0 == fence); next } is_inside' README.md
+}
+
+# The commands build in this script's own folder, since test/hosts.sh runs at the same time. What the
+# build prints comes before the launcher's output.
+block sh | sed "s|dist/|$out/|g" > "$out/try.sh"
+block text > "$out/try.expected"
+sh -e "$out/try.sh" > "$out/try.out"
+test -s "$out/try.expected"
+sed -n '/^physics/,$p' "$out/try.out" | diff "$out/try.expected" -
+
+block c > "$out/readme.c"
 compile() {
   cc -O2 -g -Wall -Wextra -Werror -iquote "$out/c" -iquote "$out" "$1" "$out/c/libnamelist.a" -pthread -o "$2"
 }
