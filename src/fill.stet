@@ -39,10 +39,7 @@ pub fn find_overrun(runs: [Run], room: Size) -> Size? {
   for at, run in runs {
     invariant left == max(room - slots(runs[..at]).size, 0)
 
-    if run.count > left and run.setting is not none {
-      proof slots_of_prefix(runs, at + 1)
-      return at
-    }
+    if run.count > left and run.setting is not none { return at }
 
     left -= min(run.count, left)
   }

@@ -87,7 +87,6 @@ fn longest_from(first: Int, later: [Int], left: IndexSet, budget: Budget) -> Ste
     var count = 1
     while left.has(first + count * stride) {
       decreases i32.max_value() - (first + count * stride)
-      invariant count >= 1 and is_index(first + (count - 1) * stride)
 
       count += 1
     }

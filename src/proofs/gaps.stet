@@ -36,5 +36,7 @@ proof fn start_shows_cycle(indexes: [Int], least: Int, other: Int, end: Int) {
   claim if has_cycle(indexes, other) { least <= other and has_cycle(indexes, least) }
 
   if not has_cycle(indexes, other) { return }
+
+  // The other cycle is one of the first gaps too, so it can't be less than their least.
   prove repeats_until(indexes, other, end)
 }
