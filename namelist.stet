@@ -23,7 +23,7 @@ import ./src/section {
   slice_slot_is_inside, slot_count, slot_indexes, slot_is_inside, slots_are_apart,
 }
 import ./src/shape {
-  Bounds, array_order, element_at, element_count, indexes_of, is_countable, is_element, offset_of,
+  Bounds, array_order, element_at, element_count, indexes_of, is_element, offset_of,
 }
 import ./src/value { Value }
 import ./src/wrap { Page, fits }
